@@ -1,0 +1,37 @@
+// The line that a spreadsheet draws when it's asked for a trend line.
+import ./line { Line, Point, beats, scaled_error, scaled_miss }
+
+part proofs/least_squares
+
+pub spec fn share_one_x(points: [Point]) -> Bool {
+  every point in points { point.x == points[0].x }
+}
+
+// Returns the line with the least total squared error. If the points all have the same x, every
+// slope does equally well, and so there's no such line.
+pub fn best_line(points: [Point]) -> Line? {
+  claim (result is none) == share_one_x(points)
+  claim if result is some(best) {
+    every other: Line { not beats(other, best, points) }
+  }
+
+  count = i128(points.size)
+  sum_x = points.sum(point => i128(point.x))
+  sum_y = points.sum(point => i128(point.y))
+  sum_xx = points.sum(point => i128(point.x) * point.x)
+  sum_xy = points.sum(point => i128(point.x) * point.y)
+  prove sum_x == total_x(points) and sum_y == total_y(points)
+  prove sum_xx == total_xx(points) and sum_xy == total_xy(points)
+
+  run = count * sum_xx - sum_x * sum_x
+  proof spread_is_zero_only_in_a_column(points)
+  if run == 0 { return none }
+
+  best = Line { rise: count * sum_xy - sum_x * sum_y, base: sum_y * sum_xx - sum_x * sum_xy, run }
+  proof formula_balances(best, points)
+  prove every other: Line { not beats(other, best, points) } by {
+    balanced_is_unbeaten(best, other, points)
+  }
+
+  best
+}
