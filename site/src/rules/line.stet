@@ -1,4 +1,6 @@
 // Points and straight lines. All are made of whole numbers, so that no rule depends on rounding.
+import big { Integer }
+import ./fraction { Fraction, ratio }
 
 // A coordinate counts its axis's smallest steps, so on an axis of tenths, 125 stands for 12.5. The
 // limit leaves room in an i128 for the products that a fit needs.
@@ -23,4 +25,32 @@ pub spec fn scaled_error(line: Line, points: [Point]) -> Int {
 pub spec fn beats(line: Line, rival: Line, points: [Point]) -> Bool {
   scaled_error(line, points) * (rival.run * rival.run)
     < scaled_error(rival, points) * (line.run * line.run)
+}
+
+pub fn Line.through(left: Point, right: Point) -> Line {
+  require left.x < right.x
+  claim scaled_miss(result, left) == 0 and scaled_miss(result, right) == 0
+
+  (rise, run) = (i128(right.y - left.y), i128(right.x - left.x))
+  Line { rise, base: run * left.y - rise * left.x, run }
+}
+
+pub fn Line.slope(self) -> Fraction { ratio(@rise, @run) }
+
+pub fn Line.height_at(self, x: Coordinate) -> Fraction { ratio(@rise * x + @base, @run) }
+
+// The total area of the squares that are drawn on the line's misses.
+pub fn Line.total_error(self, points: [Point]) -> Fraction {
+  claim result.top() == scaled_error(self, points) and result.bottom() == @run * @run
+
+  var total = Integer.from_int(0)
+  for at, point in points {
+    invariant total.value() == scaled_error(self, points[..at])
+
+    miss = Integer.from_i128(@run * point.y - @rise * point.x - @base)
+    total = total.add(miss.mul(miss))
+  }
+
+  run = Integer.from_i128(@run)
+  Fraction(total, run.mul(run))
 }

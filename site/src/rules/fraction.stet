@@ -1,0 +1,65 @@
+// Exact fractions, so that a near tie is never decided by rounding.
+import big { Integer }
+
+pub type Fraction { numerator: Integer, denominator: Integer }
+  claim @denominator.value() > 0
+
+pub spec fn Fraction.top(self) -> Int { @numerator.value() }
+pub spec fn Fraction.bottom(self) -> Int { @denominator.value() }
+
+pub spec fn is_less(a: Fraction, b: Fraction) -> Bool {
+  a.top() * b.bottom() < b.top() * a.bottom()
+}
+
+pub fn Fraction.new(take numerator: Integer, take denominator: Integer) -> Fraction {
+  proved require denominator.value() > 0
+
+  Fraction { numerator, denominator }
+}
+
+pub fn ratio(numerator: i128, denominator: i128) -> Fraction {
+  require denominator > 0
+  claim result.top() == numerator and result.bottom() == denominator
+
+  Fraction(Integer.from_i128(numerator), Integer.from_i128(denominator))
+}
+
+pub fn Fraction.is_below(self, other: Fraction) -> Bool {
+  claim result == is_less(self, other)
+
+  @numerator.mul(other.denominator).compare(other.numerator.mul(@denominator)) < 0
+}
+
+pub fn Fraction.sign(self) -> Int { @numerator.sign() }
+
+pub fn Fraction.times(self, other: Fraction) -> Fraction {
+  Fraction(@numerator.mul(other.numerator), @denominator.mul(other.denominator))
+}
+
+pub fn Fraction.minus(self, other: Fraction) -> Fraction {
+  numerator = @numerator.mul(other.denominator).sub(other.numerator.mul(@denominator))
+  Fraction(numerator, @denominator.mul(other.denominator))
+}
+
+pub fn Fraction.abs(self) -> Fraction { Fraction(@numerator.abs(), @denominator) }
+
+pub fn Fraction.to_float(self) -> F64 {
+  @numerator.divide_to_float(@denominator) else panic("coordinates are far too small for that")
+}
+
+// Writes the number with this many decimal places. A half is rounded away from zero.
+pub fn Fraction.to_fixed(self, places: Size) -> Text {
+  scaled = @numerator.mul(Integer.from_int(10).pow(places))
+  rounded = scaled.div_rounded(@denominator, :half_up) else panic("a denominator isn't zero")
+  digits = rounded.magnitude.decimal().pad_start(places + 1, '0')
+  whole = digits.size - places
+
+  var text = if rounded.negative { "−" } else { "" }
+  for at, digit in digits.bytes {
+    if at == whole { text.add(".") }
+    if 0 < at < whole and (whole - at) % 3 == 0 { text.add(",") }
+    text.push_char(Char(digit))
+  }
+
+  text
+}
