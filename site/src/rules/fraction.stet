@@ -37,11 +37,18 @@ pub fn Fraction.times(self, other: Fraction) -> Fraction {
 }
 
 pub fn Fraction.minus(self, other: Fraction) -> Fraction {
+  claim result.top() == @top() * other.bottom() - other.top() * @bottom()
+  claim result.bottom() == @bottom() * other.bottom()
+
   numerator = @numerator.mul(other.denominator).sub(other.numerator.mul(@denominator))
   Fraction(numerator, @denominator.mul(other.denominator))
 }
 
-pub fn Fraction.abs(self) -> Fraction { Fraction(@numerator.abs(), @denominator) }
+pub fn Fraction.abs(self) -> Fraction {
+  claim result.top() == max(@top(), -@top()) and result.bottom() == @bottom()
+
+  Fraction(@numerator.abs(), @denominator)
+}
 
 pub fn Fraction.to_float(self) -> F64 {
   @numerator.divide_to_float(@denominator) else panic("coordinates are far too small for that")
