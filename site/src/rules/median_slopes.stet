@@ -1,0 +1,57 @@
+// The Theil–Sen line, in which every pair of points gets one vote on the slope.
+import ./least_squares { share_one_x }
+import ./line { Line, Point }
+
+// Two points that have a slope between them, which two in one column don't.
+pub data Pair { left: Point, right: Point } where left.x < right.x
+
+pub fn Pair.rise(self) -> i128 { @right.y - @left.y }
+pub fn Pair.run(self) -> i128 { @right.x - @left.x }
+
+// Every pair, from the one that falls fastest to the one that climbs fastest.
+pub fn pairs_by_slope(points: [Point]) -> List<Pair> {
+  claim result.is_empty() == share_one_x(points)
+
+  var pairs = List<Pair>()
+  for at, point in points {
+    invariant pairs.is_empty() == share_one_x(points[..at])
+
+    pairs.append(pairs_with(point, points[..at]))
+  }
+
+  pairs.sort_with((a, b) => a.rise() * b.run() < b.rise() * a.run())
+  pairs
+}
+
+fn pairs_with(point: Point, others: [Point]) -> List<Pair> {
+  claim result.is_empty() == every other in others { other.x == point.x }
+
+  var pairs = List<Pair>()
+  for other in others {
+    if other.x < point.x { pairs.push(Pair { left: other, right: point }) }
+    if other.x > point.x { pairs.push(Pair { left: point, right: other }) }
+  }
+
+  pairs
+}
+
+// The positions of the two middle items, which are the same if the count is odd.
+pub fn middle_of(count: Size) -> (Int, Int) { ((count - 1) / 2, count / 2) }
+
+// The line that has the median of the pairs' slopes, and passes through the middle of the points.
+pub fn median_line(points: [Point]) -> Line? {
+  claim (result is none) == share_one_x(points)
+
+  pairs = pairs_by_slope(points)
+  if pairs.is_empty() { return none }
+  (lower, upper) = middle_of(pairs.size)
+  (a, b) = (pairs[lower], pairs[upper])
+  through_the_middle(points, a.rise() * b.run() + b.rise() * a.run(), 2 * a.run() * b.run())
+}
+
+// Of the lines with this slope through each point, returns the median one.
+fn through_the_middle(points: [Point], rise: i128, run: i128) -> Line {
+  bases = points.map(point => run * point.y - rise * point.x).sorted()
+  (lower, upper) = middle_of(bases.size)
+  Line { rise: 2 * rise, base: bases[lower] + bases[upper], run: 2 * run }
+}
