@@ -1,0 +1,43 @@
+.chart {
+  display: grid;
+  grid-template: "up-title up-title" "up plot" ". across" ". across-title" / auto minmax(0, 1fr);
+  gap: 0.35rem 0.5rem;
+  font-size: 0.75rem;
+  color: var(--muted-foreground);
+  user-select: none;
+}
+
+.title { font-weight: 600; overflow-wrap: anywhere }
+.title.up { grid-area: up-title; margin-bottom: 0.25rem }
+.title.across { grid-area: across-title; text-align: right }
+
+/* Each number has no size along its axis, so that it's centered on its grid line. */
+.ticks { display: flex; justify-content: space-between; white-space: nowrap }
+.ticks span { display: flex }
+.ticks.up { grid-area: up; flex-direction: column-reverse }
+.ticks.up span { height: 0; align-items: center; justify-content: end }
+.ticks.across { grid-area: across }
+.ticks.across span { width: 0; justify-content: center }
+
+.plot { grid-area: plot; position: relative }
+
+svg {
+  display: block;
+  width: 100%;
+  background: var(--paper);
+  box-shadow: 0 0 0 1px var(--rule), 0 12px 32px -18px #0005;
+}
+
+.grid { stroke: var(--rule); stroke-width: 0.75 }
+
+.tag {
+  position: absolute;
+  margin-top: -1.1rem;
+  padding: 0.1rem 0.45rem;
+  border-radius: 0.3rem;
+  background: var(--foreground);
+  color: var(--background);
+  font-weight: 600;
+  white-space: nowrap;
+  pointer-events: none;
+}

@@ -1,0 +1,50 @@
+// A chart's grid and axes. Its words are HTML and not SVG, so they stay readable when it shrinks.
+import ./frame { Frame, Spot, width }
+
+// The children are drawn in the frame's drawing units. `overlay` is for handles and tags.
+pub view Chart(frame: Frame, label: Str, children: view(), overlay: view() = view() {}) {
+  <div class="chart">
+    <div class="title up">"↑ {frame.up.label}"</div>
+    <div class="ticks up" aria-hidden="true">
+      for tick in frame.up.ticks() { <span>{frame.up.number(tick)}</span> }
+    </div>
+    <div class="plot">
+      <svg viewBox="0 0 {width} {frame.height}" role="img" aria-label={label}>
+        <Grid frame={frame}/>
+        children()
+      </svg>
+      overlay()
+    </div>
+    <div class="ticks across" aria-hidden="true">
+      for tick in frame.across.ticks() { <span>{frame.across.number(tick)}</span> }
+    </div>
+    <div class="title across">"{frame.across.label} →"</div>
+  </div>
+}
+
+view Grid(frame: Frame) {
+  <g class="grid">
+    for tick in frame.across.ticks() {
+      x = frame.x_of(F64(tick))
+      <line x1={x} x2={x} y1="0" y2={frame.height}/>
+    }
+    for tick in frame.up.ticks() {
+      y = frame.y_of(F64(tick))
+      <line x1="0" x2={width} y1={y} y2={y}/>
+    }
+  </g>
+}
+
+// A few words above a spot. Near an edge they slide inward, so as to stay on the page.
+pub view Tag(frame: Frame, spot: Spot, text: Str) {
+  across = spot.x / width * 100.0
+
+  <span
+    class="tag"
+    style.left="{across}%"
+    style.top="{spot.y / frame.height * 100.0}%"
+    style.translate="{if 15.0 < across < 85.0 { -50.0 } else { -across }}% -100%"
+  >
+    {text}
+  </span>
+}

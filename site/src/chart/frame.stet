@@ -1,0 +1,84 @@
+// Where things go in a chart. Floats begin here, and only ever decide what's drawn.
+import ../rules/fraction { Fraction, ratio }
+import ../rules/line { Coordinate, Line, Point }
+
+// Every chart is this wide in its own drawing units, whatever its size on the screen.
+pub const width = 600.0
+
+// An axis has a tick at every `step`, and its coordinates have this many decimal `places`.
+pub data Axis { label: Text, low: Coordinate = 0, high: Coordinate, step: Int, places: Size = 1 }
+  where low < high and step > 0
+
+pub data Frame { across: Axis, up: Axis, height: F64 = 480.0 }
+
+// A place in the drawing, measured from its top left corner.
+pub data Spot { x: F64, y: F64 }
+pub Spot is vector
+
+// A line in the drawing, given by its y at the left and right edges.
+pub data Stroke { left: F64, right: F64 }
+pub Stroke is vector
+
+pub data Square { x: F64, y: F64, side: F64 }
+
+// What one step of a coordinate stands for, such as a tenth.
+pub fn Axis.unit(self) -> Fraction { ratio(1, 10.pow(@places)) }
+
+// The number that a coordinate stands for, with no needless zeros.
+pub fn Axis.number(self, coordinate: Int) -> Text {
+  var places = @places
+  while places > 0 and coordinate % 10.pow(@places - places + 1) == 0 { places -= 1 }
+
+  ratio(coordinate, 1).times(@unit()).to_fixed(places)
+}
+
+pub fn Axis.ticks(self) -> List<Int> {
+  List.filled_by((@high - @low) / @step + 1, i => @low + i * @step)
+}
+
+// How far along the axis a coordinate is, from 0 to 1.
+pub fn Axis.share(self, coordinate: F64) -> F64 { (coordinate - F64(@low)) / F64(@high - @low) }
+
+fn Axis.nearest(self, share: F64) -> Coordinate {
+  (F64(@low) + share * F64(@high - @low)).round().to_int_clamped(@low, @high)
+}
+
+pub fn Frame.x_of(self, x: F64) -> F64 { @across.share(x) * width }
+pub fn Frame.y_of(self, y: F64) -> F64 { (1.0 - @up.share(y)) * @height }
+
+pub fn Frame.spot(self, point: Point) -> Spot {
+  Spot { x: @x_of(F64(point.x)), y: @y_of(F64(point.y)) }
+}
+
+// The nearest point that's inside the frame.
+pub fn Frame.point_at(self, spot: Spot) -> Point {
+  Point { x: @across.nearest(spot.x / width), y: @up.nearest(1.0 - spot.y / @height) }
+}
+
+pub fn Frame.stroke(self, line: Line) -> Stroke {
+  Stroke {
+    left: @y_of(line.height_at(@across.low).to_float()),
+    right: @y_of(line.height_at(@across.high).to_float()),
+  }
+}
+
+pub fn Stroke.y_at(self, x: F64) -> F64 { @left + (@right - @left) * x / width }
+
+// The square that has the miss as one of its sides. It goes on the side that a rising line leaves
+// clear, unless it would then leave the chart and the other side has more room.
+pub fn Stroke.square_to(self, spot: Spot) -> Square {
+  line_y = @y_at(spot.x)
+  side = (line_y - spot.y).abs()
+  goes_left = if spot.y < line_y {
+    spot.x >= min(side, width / 2.0)
+  } else {
+    spot.x > max(width - side, width / 2.0)
+  }
+
+  Square { x: if goes_left { spot.x - side } else { spot.x }, y: min(line_y, spot.y), side }
+}
+
+// A line's total squared error, in the units that the axis shows.
+pub fn Frame.area(self, line: Line, points: [Point]) -> Fraction {
+  line.total_error(points).times(@up.unit()).times(@up.unit())
+}

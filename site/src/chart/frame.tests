@@ -1,0 +1,18 @@
+const sample = Frame {
+  across: Axis { label: "Across", low: -100, high: 200, step: 100 },
+  up: Axis { label: "Up", low: 1000, high: 1240, step: 60, places: 2 },
+}
+
+expect sample.across.ticks() == [-100, 0, 100, 200]
+expect [1000, 1060, 1234, 0].map(y => sample.up.number(y)) == ["10", "10.6", "12.34", "0"]
+expect sample.spot(Point { x: 50, y: 1060 }) == Spot { x: 300.0, y: 360.0 }
+expect sample.point_at(Spot { x: 300.9, y: 360.9 }) == Point { x: 50, y: 1060 }
+expect sample.point_at(Spot { x: -50.0, y: -50.0 }) == Point { x: -100, y: 1240 }
+
+test "a square stands on its miss, and turns inward at the chart's edge" {
+  level = Stroke { left: 200.0, right: 200.0 }
+  expect level.square_to(Spot { x: 300.0, y: 150.0 }) == Square { x: 250.0, y: 150.0, side: 50.0 }
+  expect level.square_to(Spot { x: 300.0, y: 230.0 }) == Square { x: 300.0, y: 200.0, side: 30.0 }
+  expect level.square_to(Spot { x: 10.0, y: 150.0 }).x == 10.0
+  expect level.square_to(Spot { x: 590.0, y: 230.0 }).x == 560.0
+}

@@ -1,0 +1,17 @@
+line, rect, circle { vector-effect: non-scaling-stroke }
+
+.dot { fill: var(--foreground); stroke: var(--paper); stroke-width: 1.5 }
+.trend { stroke: var(--tone); stroke-width: 3 }
+.trend.ghost { stroke-width: 1.75; stroke-dasharray: 6 5 }
+.miss { stroke: var(--tone); stroke-width: 2 }
+
+.square {
+  fill: var(--tone);
+  fill-opacity: 0.17;
+  stroke: var(--tone);
+  stroke-opacity: 0.45;
+}
+
+@media (width < 36rem) {
+  .dot { r: 8.5px }
+}

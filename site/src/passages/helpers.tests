@@ -1,0 +1,21 @@
+// Reads back what a passage shows. The figures that the passages' tests expect were worked out
+// separately, with exact fractions and the textbook formulas.
+import test_tabs { BrowserTab, css }
+
+pub fn readings(tab: BrowserTab, passage: Str) -> List<Text> { tab.texts(css("{passage} dd")) }
+
+// Some attributes of one shape, each to the nearest drawing unit.
+pub fn measure(tab: BrowserTab, selector: Str, names: [Str]) -> List<Int> {
+  names.map(name => {
+    text = tab.attribute(css(selector), name) else panic("the shape has no such attribute")
+    number = text.to_float() else panic("the attribute isn't a number")
+    number.round().to_int() else panic("the attribute isn't finite")
+  })
+}
+
+// The y of each end of a line.
+pub fn ends_of(tab: BrowserTab, selector: Str) -> List<Int> { measure(tab, selector, ["y1", "y2"]) }
+
+pub fn box_of(tab: BrowserTab, selector: Str) -> List<Int> {
+  measure(tab, selector, ["x", "y", "width", "height"])
+}

@@ -1,0 +1,26 @@
+// The made-up business that the essay follows. Its amounts are in tenths of a thousand dollars.
+import ./chart/frame { Axis, Frame }
+import ./rules/line { Point }
+
+// Ad spending and sales, from January to November.
+pub const months: List<Point> = [
+  Point { x: 30, y: 52 },
+  Point { x: 56, y: 24 },
+  Point { x: 44, y: 70 },
+  Point { x: 82, y: 114 },
+  Point { x: 70, y: 54 },
+  Point { x: 108, y: 67 },
+  Point { x: 96, y: 95 },
+  Point { x: 134, y: 145 },
+  Point { x: 122, y: 81 },
+  Point { x: 148, y: 96 },
+  Point { x: 170, y: 139 },
+]
+
+const ads = "Ad spending ($ thousands)"
+const sales = "Sales ($ thousands)"
+
+pub const close_frame = Frame {
+  across: Axis { label: ads, high: 200, step: 20 },
+  up: Axis { label: sales, high: 160, step: 20 },
+}
