@@ -1,32 +1,26 @@
 // The first passage, in which the reader fits a line by hand.
-import ../chart/chart { Chart }
-import ../chart/marks { Dots, Squares, Trend }
-import ../rules/line { Line, Point }
-import ../story { close_frame, months }
+import ./attempt
+import ./hand_chart { HandChart }
 import ./passage { Passage, Reading, Readings }
-
-const first_line = Line.through(Point { x: 20, y: 90 }, Point { x: 180, y: 80 })
 
 pub view ByHand() {
   <Passage id="by-hand" title="Draw it yourself">
     <p>
       "Each dot is a month: what you spent on ads, and what you sold. No straight line hits them "
-      "all, so every line has misses. Draw a square on each miss, and add up their areas."
+      "all, so every line has misses. Draw a square on each miss, and add up the areas."
     </p>
-    view picture() {
-      <Chart frame={close_frame} label="Eleven months, your line, and a square on each miss">
-        stroke = close_frame.stroke(first_line)
-        <Squares frame={close_frame} points={months} stroke={stroke} tone={:yours}/>
-        <Trend stroke={stroke} tone={:yours}/>
-        <Dots frame={close_frame} points={months}/>
-      </Chart>
-    }
+    <p>
+      "Swing " <b class="yours">"your line"</b> " by its ends, or lift it by its middle. How small "
+      "can you make the squares?"
+    </p>
+    view picture() { <HandChart/> }
     view panel() {
       <Readings>
+        <Reading label="Area of your squares" value={attempt.area.to_fixed(2)} tone={:yours}/>
         <Reading
-          label="Your squares"
-          value={close_frame.area(first_line, months).to_fixed(2)}
-          tone={:yours}
+          label="Your smallest so far"
+          value={attempt.smallest_area.to_fixed(2)}
+          tone={:ghost}
         />
       </Readings>
     }

@@ -19,3 +19,15 @@ pub fn ends_of(tab: BrowserTab, selector: Str) -> List<Int> { measure(tab, selec
 pub fn box_of(tab: BrowserTab, selector: Str) -> List<Int> {
   measure(tab, selector, ["x", "y", "width", "height"])
 }
+
+// Takes hold of a handle and pulls it to a spot in the passage's chart, without letting go.
+pub fn pull(tab: BrowserTab, handle: Str, passage: Str, x: F64, y: F64) {
+  tab.hover(handle)
+  tab.pointer_down()
+  tab.point_at(css("{passage} .plot > svg"), x, y)
+}
+
+pub fn drag_to(tab: BrowserTab, handle: Str, passage: Str, x: F64, y: F64) {
+  pull(tab, handle, passage, x, y)
+  tab.pointer_up()
+}
