@@ -16,6 +16,7 @@
 .median { --tone: light-dark(#0f7a50, #5fd3a0) }
 .ghost { --tone: light-dark(#6d685e, #a3a6ad) }
 
+h1, h2, p { margin: 0 }
 b { color: var(--tone); font-weight: 700 }
 
 main {

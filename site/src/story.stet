@@ -1,6 +1,7 @@
 // The made-up business that the essay follows. Its amounts are in tenths of a thousand dollars.
 import ./chart/frame { Axis, Frame }
-import ./rules/line { Point }
+import ./rules/least_squares { best_line }
+import ./rules/line { Line, Point }
 
 // Ad spending and sales, from January to November.
 pub const months: List<Point> = [
@@ -16,6 +17,8 @@ pub const months: List<Point> = [
   Point { x: 148, y: 96 },
   Point { x: 170, y: 139 },
 ]
+
+pub const months_line: Line = best_line(months) else panic("the months differ in their spending")
 
 const ads = "Ad spending ($ thousands)"
 const sales = "Sales ($ thousands)"

@@ -1,14 +1,20 @@
 // The reader's attempt to fit the months by hand.
+import ../chart/motion { animate }
 import ../rules/ends { Ends }
 import ../rules/fraction { Fraction }
-import ../story { close_frame, months }
+import ../story { close_frame, months, months_line }
 
 const start = Ends { left: 90, right: 80 }
 
 pub var held = start
 pub var smallest_area = area_of(start)
+pub var is_revealed = false
+
+// The best line starts out on top of the reader's, at 0, and has swung into place at 1.
+pub var reveal_progress = 0.0
 
 pub live area = area_of(@held)
+pub live best_area = close_frame.area(months_line, months)
 pub live is_untouched = @held == start
 
 fn area_of(drawn: Ends) -> Fraction { close_frame.area(drawn.line(), months) }
@@ -16,4 +22,19 @@ fn area_of(drawn: Ends) -> Fraction { close_frame.area(drawn.line(), months) }
 pub fn move_to(next: Ends) {
   @held = next
   if @area.is_below(@smallest_area) { @smallest_area = @area }
+}
+
+pub action reveal_best() {
+  skip if running
+
+  @is_revealed = true
+  @reveal_progress = 0.0
+  await animate(900ms, progress => @reveal_progress = progress)
+}
+
+pub fn start_over() {
+  reveal_best.stop()
+  @is_revealed = false
+  @held = start
+  @smallest_area = @area
 }

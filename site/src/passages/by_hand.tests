@@ -1,4 +1,4 @@
-import test_tabs { css, open_tab }
+import test_tabs { css, open_tab, wait }
 import ./helpers { box_of, drag_to, ends_of, measure, readings }
 
 with test_tabs
@@ -53,4 +53,45 @@ test "two fingers can hold an end each" {
   tab.finger_move(css(plot), 60.0, 330.0)
   tab.finger_move(css(plot), 540.0, 30.0, finger: 2)
   expect readings(tab, "#by-hand")[0] == "80.41"
+}
+
+test "the best line is hidden until it's asked for" {
+  tab = open_tab("/")
+  expect tab.count(css("#by-hand .trend.best")) == 0
+  tab.click("Reveal the best line")
+  wait(1s)
+  expect readings(tab, "#by-hand") == ["155.32", "63.08"]
+  expect ends_of(tab, "#by-hand .trend.best") == [403, 33]
+  expect box_of(tab, "#by-hand .best .square:nth-of-type(2)") == [168, 299, 109, 109]
+  expect measure(tab, ".pool.yours", ["width"]) == [93]
+  expect measure(tab, ".pool.best", ["width"]) == [59]
+  expect tab.has_text(css("#by-hand .verdict"), "than they need be, by 146.2%.")
+}
+
+test "the closest line that a hand can draw looks like a tie, and is told that it isn't" {
+  tab = open_tab("/")
+  tab.click("Reveal the best line")
+  drag_to(tab, left_end, "#by-hand", 60.0, 366.0)
+  drag_to(tab, right_end, "#by-hand", 540.0, 69.0)
+  expect readings(tab, "#by-hand") == ["63.08", "63.08"]
+  expect tab.has_text(css("#by-hand .verdict"), "than they need be, by less than 0.1%.")
+}
+
+test "a double click on Reveal doesn't throw the attempt away" {
+  tab = open_tab("/")
+  tab.press_in("Your whole line", "shift+up")
+  tab.double_click("Reveal the best line")
+  expect readings(tab, "#by-hand") == ["166.42", "63.08"]
+}
+
+test "starting over in the middle of the reveal forgets everything" {
+  tab = open_tab("/")
+  tab.press_in(right_end, "shift+up")
+  tab.click("Reveal the best line")
+  wait(600ms)
+  tab.click("Hide it and start over")
+  expect readings(tab, "#by-hand") == ["155.32", "155.32"]
+  expect tab.count(css("#by-hand .trend.best")) == 0
+  tab.click("Reveal the best line")
+  expect tab.count(css("#by-hand .trend.best")) == 1
 }

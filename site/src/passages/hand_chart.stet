@@ -5,7 +5,7 @@ import ../chart/handle { Handle }
 import ../chart/marks { Dots, Squares, Trend }
 import ../rules/ends { Ends }
 import ../rules/line { Point }
-import ../story { close_frame, months }
+import ../story { close_frame, months, months_line }
 import ./attempt
 
 pub view HandChart() {
@@ -31,6 +31,11 @@ pub view Drawing() {
   yours = close_frame.stroke(attempt.held.line())
 
   <Squares frame={close_frame} points={months} stroke={yours} tone={:yours}/>
+  if attempt.is_revealed {
+    best = yours + (close_frame.stroke(months_line) - yours) * attempt.reveal_progress
+    <Squares frame={close_frame} points={months} stroke={best} tone={:best}/>
+    <Trend stroke={best} tone={:best}/>
+  }
   <Trend stroke={yours} tone={:yours}/>
   <Dots frame={close_frame} points={months}/>
 }

@@ -32,6 +32,15 @@ dd {
   overflow-wrap: anywhere;
 }
 
+.verdict {
+  padding: 0.75rem 1rem;
+  border: 1px solid var(--rule);
+  border-radius: 0.5rem;
+  background: var(--paper);
+  font-size: 0.95rem;
+  line-height: 1.5;
+}
+
 @media (width < 56rem) {
   section { grid-template: "words" "picture" "panel" / minmax(0, 1fr); padding-bottom: 3rem }
   .picture { position: static }

@@ -22,3 +22,8 @@ pub view Reading(label: Str, value: Str, tone: Tone) {
     <dd>{value}</dd>
   </div>
 }
+
+// A sentence on what the picture shows now.
+pub view Verdict(children: view()) {
+  <p class="verdict" role="status">children()</p>
+}
