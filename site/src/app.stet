@@ -1,5 +1,6 @@
 // An essay on least squares, in which every chart can be played with.
 import ./passages/by_hand { ByHand }
+import ./passages/valley { Valley }
 
 view Page() {
   <main>
@@ -8,5 +9,6 @@ view Page() {
       <p>"You click “Add trendline”, and a line appears. Why that one?"</p>
     </header>
     <ByHand/>
+    <Valley/>
   </main>
 }

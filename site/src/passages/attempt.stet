@@ -5,8 +5,10 @@ import ../rules/fraction { Fraction }
 import ../story { close_frame, months, months_line }
 
 const start = Ends { left: 90, right: 80 }
+const max_trail = 800
 
 pub var held = start
+pub var trail: List<Ends> = [start]
 pub var smallest_area = area_of(start)
 pub var is_revealed = false
 
@@ -20,7 +22,10 @@ pub live is_untouched = @held == start
 fn area_of(drawn: Ends) -> Fraction { close_frame.area(drawn.line(), months) }
 
 pub fn move_to(next: Ends) {
+  if next == @held { return }
   @held = next
+  @trail.push(next)
+  if @trail.size > max_trail { _ = @trail.remove(0) }
   if @area.is_below(@smallest_area) { @smallest_area = @area }
 }
 
@@ -36,5 +41,6 @@ pub fn start_over() {
   reveal_best.stop()
   @is_revealed = false
   @held = start
+  @trail = [start]
   @smallest_area = @area
 }
