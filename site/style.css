@@ -37,3 +37,7 @@ main {
   font: italic 1.25rem / 1.35 var(--font-heading);
   color: var(--muted-foreground);
 }
+
+.choices { --gap: 0.4rem }
+.choices button { border-radius: 2rem }
+.choices [aria-pressed="true"] { background: var(--foreground); color: var(--background) }

@@ -1,6 +1,7 @@
 // An essay on least squares, in which every chart can be played with.
 import ./passages/by_hand { ByHand }
 import ./passages/valley { Valley }
+import ./passages/outlier { Outlier }
 
 view Page() {
   <main>
@@ -10,5 +11,6 @@ view Page() {
     </header>
     <ByHand/>
     <Valley/>
+    <Outlier/>
   </main>
 }

@@ -1,5 +1,6 @@
 // The made-up business that the essay follows. Its amounts are in tenths of a thousand dollars.
 import ./chart/frame { Axis, Frame }
+import ./rules/fraction { Fraction }
 import ./rules/least_squares { best_line }
 import ./rules/line { Line, Point }
 
@@ -18,6 +19,9 @@ pub const months: List<Point> = [
   Point { x: 170, y: 139 },
 ]
 
+// A December in which a big campaign sells almost nothing.
+pub const flop = Point { x: 370, y: 20 }
+
 pub const months_line: Line = best_line(months) else panic("the months differ in their spending")
 
 const ads = "Ad spending ($ thousands)"
@@ -26,4 +30,14 @@ const sales = "Sales ($ thousands)"
 pub const close_frame = Frame {
   across: Axis { label: ads, high: 200, step: 20 },
   up: Axis { label: sales, high: 160, step: 20 },
+}
+
+pub const wide_frame = Frame {
+  across: Axis { label: ads, high: 400, step: 40 },
+  up: Axis { label: sales, high: 320, step: 40 },
+}
+
+pub fn dollars(amount: Fraction) -> Text {
+  number = amount.to_fixed(2)
+  if number.strip_prefix("−") is some(size) { "−${size}" } else { "${number}" }
 }

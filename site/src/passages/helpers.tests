@@ -4,6 +4,10 @@ import test_tabs { BrowserTab, css }
 
 pub fn readings(tab: BrowserTab, passage: Str) -> List<Text> { tab.texts(css("{passage} dd")) }
 
+pub fn verdict(tab: BrowserTab, passage: Str) -> Text {
+  tab.texts(css("{passage} .verdict")).join(" ")
+}
+
 // Some attributes of one shape, each to the nearest drawing unit.
 pub fn measure(tab: BrowserTab, selector: Str, names: [Str]) -> List<Int> {
   names.map(name => {
@@ -20,14 +24,11 @@ pub fn box_of(tab: BrowserTab, selector: Str) -> List<Int> {
   measure(tab, selector, ["x", "y", "width", "height"])
 }
 
-// Takes hold of a handle and pulls it to a spot in the passage's chart, without letting go.
-pub fn pull(tab: BrowserTab, handle: Str, passage: Str, x: F64, y: F64) {
+// Drags a handle to a spot in the passage's chart, in a window that's tall enough to show both.
+pub fn drag_to(tab: BrowserTab, handle: Str, passage: Str, x: F64, y: F64) {
+  tab.resize(1280, 8000)
   tab.hover(handle)
   tab.pointer_down()
   tab.point_at(css("{passage} .plot > svg"), x, y)
-}
-
-pub fn drag_to(tab: BrowserTab, handle: Str, passage: Str, x: F64, y: F64) {
-  pull(tab, handle, passage, x, y)
   tab.pointer_up()
 }

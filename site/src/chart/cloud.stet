@@ -1,0 +1,30 @@
+// Points that the reader can move, and that can glide to a new arrangement.
+import ../rules/line { Coordinate, Point }
+import ./motion { animate }
+
+pub helper cloud(start: List<Point>) {
+  pub var points: List<Point> = start
+
+  // The reader's hand wins over a glide that's under way.
+  pub fn move(at: Size, to: Point) {
+    glide.stop()
+    @points[at] = to
+  }
+
+  pub action glide(targets: List<Point>) {
+    restart if running
+
+    from = copy @points
+    await animate(800ms, progress => {
+      @points = List.filled_by(targets.size, i => between(from[i], targets[i], progress))
+    })
+  }
+}
+
+fn between(from: Point, to: Point, progress: F64) -> Point {
+  Point { x: part_way(from.x, to.x, progress), y: part_way(from.y, to.y, progress) }
+}
+
+fn part_way(from: Coordinate, to: Coordinate, progress: F64) -> Coordinate {
+  (F64(from) + F64(to - from) * progress).round().to_int_clamped(min(from, to), max(from, to))
+}
