@@ -2,6 +2,7 @@
 import ./passages/by_hand { ByHand }
 import ./passages/valley { Valley }
 import ./passages/outlier { Outlier }
+import ./passages/swap { Swap }
 
 view Page() {
   <main>
@@ -12,5 +13,6 @@ view Page() {
     <ByHand/>
     <Valley/>
     <Outlier/>
+    <Swap/>
   </main>
 }
