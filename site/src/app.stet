@@ -1,8 +1,10 @@
 // An essay on least squares, in which every chart can be played with.
+import widgets/tooltips { Tooltips }
 import ./passages/by_hand { ByHand }
 import ./passages/valley { Valley }
 import ./passages/outlier { Outlier }
 import ./passages/swap { Swap }
+import ./passages/medians { Medians }
 
 view Page() {
   <main>
@@ -14,5 +16,7 @@ view Page() {
     <Valley/>
     <Outlier/>
     <Swap/>
+    <Medians/>
+    <Tooltips/>
   </main>
 }

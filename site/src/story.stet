@@ -19,7 +19,13 @@ pub const months: List<Point> = [
   Point { x: 170, y: 139 },
 ]
 
-// A December in which a big campaign sells almost nothing.
+pub const month_names: List<Text> = [
+  "January", "February", "March", "April", "May", "June", "July", "August", "September", "October",
+  "November", "December",
+]
+
+// Two ways that December's big campaign could go.
+pub const hit = Point { x: 370, y: 258 }
 pub const flop = Point { x: 370, y: 20 }
 
 pub const months_line: Line = best_line(months) else panic("the months differ in their spending")
@@ -41,3 +47,5 @@ pub fn dollars(amount: Fraction) -> Text {
   number = amount.to_fixed(2)
   if number.strip_prefix("−") is some(size) { "−${size}" } else { "${number}" }
 }
+
+pub fn slope_in_dollars(fitted: Line?) -> Text { dollars(fitted?.slope() else return "None") }

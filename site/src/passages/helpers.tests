@@ -32,3 +32,12 @@ pub fn drag_to(tab: BrowserTab, handle: Str, passage: Str, x: F64, y: F64) {
   tab.point_at(css("{passage} .plot > svg"), x, y)
   tab.pointer_up()
 }
+
+pub fn handle_of(passage: Str, name: Str) -> Text { css("{passage} [aria-label='Move {name}']") }
+
+// Moves a handle to the left edge of its chart, by the keyboard.
+pub fn push_left(tab: BrowserTab, handle: Str) {
+  while not (tab.attribute(handle, "style") else "").contains("left: 0%") {
+    tab.press_in(handle, "shift+left")
+  }
+}

@@ -7,11 +7,11 @@ import ../rules/fraction { Fraction, ratio }
 import ../rules/influence { swing }
 import ../rules/least_squares { best_line }
 import ../rules/line { Line, Point }
-import ../story { dollars, flop, months, months_line, wide_frame }
+import ../story { dollars, flop, hit, months, months_line, wide_frame }
 import ./passage { Passage, Reading, Readings, Verdict }
 
 table December | label: Str             | point: Point {
-  hit          | "A big campaign works" | Point { x: 370, y: 258 }
+  hit          | "A big campaign works" | hit
   miss         | "A big campaign flops" | flop
   windfall     | "A windfall"           | Point { x: 100, y: 290 }
   ordinary     | "An ordinary month"    | Point { x: 115, y: 110 }
@@ -43,7 +43,7 @@ fn effect_on_slope(line: Line) -> Str {
 }
 
 pub view Outlier() {
-  live year = cloud(months + [December.hit.point])
+  live year = cloud(months + [hit])
   live december = @year.points[months.size]
   live line = line_with(@december)
 
@@ -69,7 +69,7 @@ pub view Outlier() {
           <Tag frame={wide_frame} spot={wide_frame.spot(@december)} text="December"/>
           <Handle
             class="knob yours"
-            class.beckoning={@december == December.hit.point}
+            class.beckoning={@december == hit}
             aria-label="Move December"
             frame={wide_frame}
             at={@december}

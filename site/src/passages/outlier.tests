@@ -1,5 +1,5 @@
 import test_tabs { css, open_tab, wait }
-import ./helpers { drag_to, ends_of, readings, verdict }
+import ./helpers { drag_to, ends_of, handle_of, readings, verdict }
 
 with test_tabs
 
@@ -26,10 +26,10 @@ test "a large miss in the middle has little pull" {
 
 test "December can be dragged anywhere in the chart, and no further" {
   tab = open_tab("/")
-  drag_to(tab, "Move December", "#outlier", 450.0, 420.0)
+  drag_to(tab, handle_of("#outlier", "December"), "#outlier", 450.0, 420.0)
   expect readings(tab, "#outlier")[0] == "$0.07"
   expect verdict(tab, "#outlier").starts_with("December makes the ads look worse.")
-  drag_to(tab, "Move December", "#outlier", 300.0, -20.0)
+  drag_to(tab, handle_of("#outlier", "December"), "#outlier", 300.0, -20.0)
   expect readings(tab, "#outlier")[0] == "$1.16"
   expect verdict(tab, "#outlier").starts_with("December flatters the ads.")
 }
@@ -38,7 +38,7 @@ test "moving December stops a glide, and a second choice replaces the first" {
   tab = open_tab("/")
   tab.click("A big campaign flops")
   wait(300ms)
-  tab.press_in("Move December", "left")
+  tab.press_in(handle_of("#outlier", "December"), "left")
   stopped_at = readings(tab, "#outlier")
   wait(1s)
   expect readings(tab, "#outlier") == stopped_at and stopped_at[0] != "−$0.05"
