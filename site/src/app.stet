@@ -5,6 +5,7 @@ import ./passages/valley { Valley }
 import ./passages/outlier { Outlier }
 import ./passages/swap { Swap }
 import ./passages/medians { Medians }
+import ./passages/leave_out { LeaveOut }
 
 view Page() {
   <main>
@@ -18,5 +19,6 @@ view Page() {
     <Swap/>
     <Medians/>
     <Tooltips/>
+    <LeaveOut/>
   </main>
 }

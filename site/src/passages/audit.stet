@@ -1,0 +1,73 @@
+// The results of the influence test, as a drawing and as a sentence.
+import ../chart/marks { Dots, Squares, Trend }
+import ../chart/frame { width }
+import ../dataset { Dataset }
+import ../rules/influence { Refit, leave_each_out, most_influential }
+import ../rules/least_squares { best_line }
+import ../rules/line { Line }
+import ./no_slope { NoSlope }
+import ./passage { Verdict }
+
+pub data Audit { dataset: Dataset, line: Line?, refits: List<Refit>, leaders: List<Size> }
+
+pub fn Audit.new(take dataset: Dataset) -> Audit {
+  line = best_line(dataset.points)
+  refits = leave_each_out(dataset.points)
+  leaders = if line is some(whole) { most_influential(whole, refits) } else { [] }
+  Audit { dataset, line, refits, leaders }
+}
+
+// Draws every refit faintly. If a point is left out, its refit takes the main line's place.
+pub view AuditDrawing(audit: Audit, left_out: Size?) {
+  frame = audit.dataset.frame
+  shown = if left_out is some(at) {
+    audit.refits[at]
+  } else {
+    Refit { kept: audit.dataset.points, line: audit.line }
+  }
+
+  <g class="fan best">
+    for at, refit in audit.refits key at {
+      stroke = frame.stroke(refit.line else continue)
+      <line x1="0" x2={width} y1={stroke.left} y2={stroke.right}/>
+    }
+  </g>
+  if shown.line is some(line) {
+    <Squares frame={frame} points={shown.kept} stroke={frame.stroke(line)} tone={:best}/>
+    <Trend stroke={frame.stroke(line)} tone={:best}/>
+  }
+  if left_out is some(at) {
+    if audit.line is some(line) { <Trend stroke={frame.stroke(line)} tone={:ghost}/> }
+    spot = frame.spot(audit.dataset.points[at])
+    <circle class="left-out yours" cx={spot.x} cy={spot.y} r="8"/>
+  }
+  <Dots frame={frame} points={shown.kept}/>
+}
+
+pub view AuditVerdict(audit: Audit) {
+  if audit.line is some(line) {
+    <Verdict>
+      match audit.leaders[..] {
+        [] => "No one point matters. Leave out any of them, and the slope stays exactly as it is."
+        [at] => {
+          "The conclusion depends most on " <b class="yours">{audit.dataset.names[at]}</b>
+          ". Without it, {consequence(audit.dataset, line, audit.refits[at])}."
+        }
+        else => {
+          "The conclusion depends most, and equally, on "
+          <b class="yours">{audit.leaders.map(at => audit.dataset.names[at]).join(" and ")}</b> "."
+        }
+      }
+    </Verdict>
+  } else {
+    <NoSlope frame={audit.dataset.frame} points={audit.dataset.points}/>
+  }
+}
+
+fn consequence(dataset: Dataset, line: Line, refit: Refit) -> Text {
+  without = refit.line
+    else return "the rest all have the same horizontal position. They have no run, so no slope can be fitted"
+
+  verb = if line.rise.sign() * without.rise.sign() < 0 { "reverses" } else { "moves" }
+  "the slope {verb} from {dataset.slope_of(line)} to {dataset.slope_of(without)}"
+}
