@@ -6,6 +6,7 @@ import ./passages/outlier { Outlier }
 import ./passages/swap { Swap }
 import ./passages/medians { Medians }
 import ./passages/leave_out { LeaveOut }
+import ./passages/column { Column }
 
 view Page() {
   <main>
@@ -20,5 +21,6 @@ view Page() {
     <Medians/>
     <Tooltips/>
     <LeaveOut/>
+    <Column/>
   </main>
 }

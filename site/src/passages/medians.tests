@@ -3,7 +3,7 @@ import ./helpers { drag_to, ends_of, handle_of, measure, push_left, readings, ve
 
 with test_tabs
 
-test "the median line resists a flop that reverses least squares" {
+test "the median line resists a flop that halves the least-squares slope" {
   tab = open_tab("/")
   expect readings(tab, "#medians") == ["$0.62", "$0.30"]
   expect ends_of(tab, "#medians .trend.median") == [442, 71]

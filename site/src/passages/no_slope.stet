@@ -12,7 +12,7 @@ pub view NoSlope(frame: Frame, points: [Point]) {
       <b>"No slope can be fitted."</b>
       " Every point has the same horizontal position, {frame.across.number(points[0].x)}. A slope "
       "is rise divided by run, and these points have no run. Every line through their average "
-      "makes exactly the same squares, however it tilts, so none of them is best."
+      "makes exactly the same squares, however it tilts, so there’s no way to choose."
     }
   </Verdict>
 }

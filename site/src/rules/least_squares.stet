@@ -35,3 +35,28 @@ pub fn best_line(points: [Point]) -> Line? {
 
   best
 }
+
+// The line with this slope that passes through the points' average. The claim is the page's reason
+// why a column has no slope: whichever one you ask for, it can't be beaten.
+pub fn through_average(points: [Point], rise: Int, run: Int) -> Line {
+  require points.size > 0 and run > 0
+  claim result.rise * run == rise * result.run
+  claim if share_one_x(points) {
+    every other: Line { not beats(other, result, points) }
+  }
+
+  count = i128(points.size)
+  sum_x = points.sum(point => i128(point.x))
+  sum_y = points.sum(point => i128(point.y))
+  tilted = Line { rise: count * rise, base: sum_y * run - sum_x * rise, run: count * run }
+  prove sum_x == total_x(points) and sum_y == total_y(points)
+  proof forces_from_totals(tilted, points)
+  proof column_cannot_turn(tilted, points[0].x, points)
+  prove every other: Line {
+    if share_one_x(points) { not beats(other, tilted, points) }
+  } by {
+    if share_one_x(points) { balanced_is_unbeaten(tilted, other, points) }
+  }
+
+  tilted
+}

@@ -86,3 +86,9 @@ proof fn spread_is_zero_only_in_a_column(points: [Point]) {
     prove spread(points) == spread(rest) + spread_around(last.x, rest)
   }
 }
+
+proof fn column_cannot_turn(line: Line, x: Int, points: [Point]) {
+  claim if every point in points { point.x == x } { turn(line, points) == x * lift(line, points) }
+
+  if points.size > 0 { column_cannot_turn(line, x, points[..points.size - 1]) }
+}
