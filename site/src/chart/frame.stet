@@ -21,6 +21,28 @@ pub Stroke is vector
 
 pub data Square { x: F64, y: F64, side: F64 }
 
+// An axis that has round ticks, and room for all these coordinates.
+pub fn Axis.around(coordinates: [Coordinate], label: Str, places: Size) -> Axis {
+  (least, most) = (coordinates.min() else 0, coordinates.max() else 0)
+  span = if most > least { most - least } else { most.abs() }
+  step = round_step(span.ceil_div(5))
+  margin = step.ceil_div(4)
+  low = (least - margin).floor_div(step) * step
+  Axis { label, low, high: low + (most + margin - low).ceil_div(step) * step, step, places }
+}
+
+// The first of 1, 2, 5, 10, 20, 50 and so on that's large enough.
+fn round_step(at_least: Int) -> Int {
+  var power = 1
+  loop {
+    for factor in [1, 2, 5] {
+      if factor * power >= at_least { return factor * power }
+    }
+
+    power *= 10
+  }
+}
+
 // What one step of a coordinate stands for, such as a tenth.
 pub fn Axis.unit(self) -> Fraction { ratio(1, 10.pow(@places)) }
 

@@ -1,0 +1,91 @@
+// Turns cells that were copied from a spreadsheet into a dataset. No row is ever dropped or
+// rounded.
+import csv
+import ../chart/frame { Axis, Frame }
+import ../dataset { Dataset }
+import ../rules/line { Coordinate, Point }
+import ./number { max_digits, read_number }
+
+// The median line weighs every pair at each move of a point, which gets slow with more than this.
+pub const max_rows = 100
+
+pub data Unreadable { reason: Text }
+
+data Entry { name: Text, across: Text, up: Text }
+
+pub fn read_sheet(text: Str) -> Dataset fails Unreadable {
+  var entries = entries_of(text)
+  var headings = Entry { name: "", across: "Across", up: "Up" }
+  if entries.first() is some(first) and is_heading(first) { headings = entries.remove(0) }
+  if entries.is_empty() { fail Unreadable { reason: "There are no numbers here yet." } }
+  if entries.size > max_rows {
+    fail Unreadable { reason: "That’s {entries.size} rows, and the chart takes up to {max_rows}." }
+  }
+
+  (across, xs) = read_column(headings.across, entries.map(entry => entry.across))
+  (up, ys) = read_column(headings.up, entries.map(entry => entry.up))
+  Dataset {
+    frame: Frame { across, up },
+    points: List.filled_by(entries.size, i => Point { x: xs[i], y: ys[i] }),
+    names: List.filled_by(entries.size, i => if entries[i].name.is_empty() {
+      "Point {i + 1}"
+    } else {
+      entries[i].name
+    }),
+  }
+}
+
+fn is_heading(entry: Entry) -> Bool { is_word(entry.across) and is_word(entry.up) }
+
+// A mistyped number such as "1,5" or "1e3" isn't a word, or its row would be lost as a heading.
+fn is_word(cell: Str) -> Bool {
+  digits = cell.bytes.count(byte => byte.is_digit())
+  digits == 0 or cell.bytes.count(byte => byte is 'a'..='z' | 'A'..='Z') >= 2
+}
+
+fn entries_of(text: Str) -> List<Entry> fails Unreadable {
+  separator: csv.Separator = if text.has('\t') { '\t' } else if text.has(';') { ';' } else { ',' }
+  var rows = csv.rows(text, separator) catch e {
+    fail Unreadable { reason: "Line {e.line} can’t be read. Check its quotation marks." }
+  }
+
+  rows.retain(row => row.any(cell => not cell.is_blank()))
+  rows.map(row => entry_of(row, rows[0].size, separator))
+}
+
+fn entry_of(row: [Text], width: Size, separator: csv.Separator) -> Entry fails Unreadable {
+  quoted = "“{row.map(cell => cell.trim()).join(" | ")}”"
+  match row {
+    [across, up] if width == 2 => Entry { name: "", across: across.trim(), up: up.trim() }
+    [name, across, up] if width == 3 => {
+      if separator == ',' and read_number(name) is not none {
+        fail Unreadable {
+          reason: "{quoted} has three numbers. Take out any commas that mark thousands.",
+        }
+      }
+
+      Entry { name: name.trim(), across: across.trim(), up: up.trim() }
+    }
+    else => fail Unreadable {
+      reason: "{quoted} doesn’t fit. Give every row two numbers, or every row a name and two numbers, with tabs or commas between them.",
+    }
+  }
+}
+
+fn read_column(label: Str, cells: [Text]) -> (Axis, List<Coordinate>) fails Unreadable {
+  numbers = cells.map(cell => read_number(cell) else fail not_a_number(cell))
+  places = numbers.map(number => number.places).max() else 0
+  coordinates = numbers.map(number => number.coordinate(places) else fail Unreadable {
+    reason: "The column “{label}” needs more than {max_digits} digits. Round it, or change its unit.",
+  })
+
+  (Axis.around(coordinates, label, places), coordinates)
+}
+
+fn not_a_number(cell: Str) -> Unreadable {
+  if cell.is_empty() {
+    return Unreadable { reason: "A cell is empty. Fill it in, or remove its row." }
+  }
+
+  Unreadable { reason: "“{cell}” isn’t a number that this page can read. Write it like 1234.5." }
+}
