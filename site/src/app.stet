@@ -7,6 +7,7 @@ import ./passages/swap { Swap }
 import ./passages/medians { Medians }
 import ./passages/leave_out { LeaveOut }
 import ./passages/column { Column }
+import ./passages/workbench { Workbench }
 
 view Page() {
   <main>
@@ -22,5 +23,6 @@ view Page() {
     <Tooltips/>
     <LeaveOut/>
     <Column/>
+    <Workbench/>
   </main>
 }

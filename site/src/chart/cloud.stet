@@ -11,6 +11,12 @@ pub helper cloud(start: List<Point>) {
     @points[at] = to
   }
 
+  pub fn jump(targets: List<Point>) {
+    glide.stop()
+    @points = targets
+  }
+
+  // There has to be one target for each point.
   pub action glide(targets: List<Point>) {
     restart if running
 

@@ -1,6 +1,8 @@
 // The results of the influence test, as a drawing and as a sentence.
-import ../chart/marks { Dots, Squares, Trend }
+import ../chart/chart { Chart, Tag }
 import ../chart/frame { width }
+import ../chart/marks { Dots, Squares, Trend }
+import ../chart/point_handles { Move, PointHandles }
 import ../dataset { Dataset }
 import ../rules/influence { Refit, leave_each_out, most_influential }
 import ../rules/least_squares { best_line }
@@ -17,14 +19,32 @@ pub fn Audit.new(take dataset: Dataset) -> Audit {
   Audit { dataset, line, refits, leaders }
 }
 
+// The points and the line to show, with this point left out or with all of them in.
+pub fn Audit.showing(self, left_out: Size?) -> Refit {
+  at = left_out else return Refit { kept: @dataset.points, line: @line }
+  @refits[at]
+}
+
+// Any children are drawn beneath the refits.
+pub view AuditChart(audit: Audit, left_out: Size?, on.move: Move, children: view() = view() {}) {
+  (frame, points, names) = (audit.dataset.frame, audit.dataset.points, audit.dataset.names)
+
+  <Chart frame={frame} label="The best line, refitted without each point">
+    children()
+    <Refits audit={audit} left_out={left_out}/>
+    view overlay() {
+      <PointHandles frame={frame} points={points} names={names} on.move={on.move(value)}/>
+      if left_out is some(at) {
+        <Tag frame={frame} spot={frame.spot(points[at])} text="Without {names[at]}"/>
+      }
+    }
+  </Chart>
+}
+
 // Draws every refit faintly. If a point is left out, its refit takes the main line's place.
-pub view AuditDrawing(audit: Audit, left_out: Size?) {
+view Refits(audit: Audit, left_out: Size?) {
   frame = audit.dataset.frame
-  shown = if left_out is some(at) {
-    audit.refits[at]
-  } else {
-    Refit { kept: audit.dataset.points, line: audit.line }
-  }
+  shown = audit.showing(left_out)
 
   <g class="fan best">
     for at, refit in audit.refits key at {

@@ -1,10 +1,8 @@
 // The sixth passage, which refits the line without each month in turn.
-import ../chart/chart { Chart, Tag }
 import ../chart/cloud { cloud }
-import ../chart/point_handles { PointHandles }
 import ../dataset { Dataset }
 import ../story { flop, month_names, months, wide_frame }
-import ./audit { Audit, AuditDrawing, AuditVerdict }
+import ./audit { Audit, AuditChart, AuditVerdict }
 import ./audit_table { AuditTable }
 import ./passage { Passage }
 
@@ -13,7 +11,8 @@ const first_year = months + [flop]
 pub view LeaveOut() {
   var left_out: Size? = none
   live year = cloud(first_year)
-  live results = Audit(Dataset { frame: wide_frame, points: @year.points, names: month_names })
+  live results =
+    Audit(Dataset { frame: wide_frame, points: @year.points, names: month_names, is_money: true })
 
   // Shows each refit, and comes to rest on the one that matters most.
   action tour() {
@@ -44,24 +43,7 @@ pub view LeaveOut() {
       "those twelve fits, and one that leaves the bundle is a warning. You can drag any dot."
     </p>
     view picture() {
-      <Chart frame={wide_frame} label="The line refitted without each month">
-        <AuditDrawing audit={@results} left_out={@left_out}/>
-        view overlay() {
-          <PointHandles
-            frame={wide_frame}
-            points={@year.points}
-            names={month_names}
-            on.move={@year.move(value.at, value.to)}
-          />
-          if @left_out is some(at) {
-            <Tag
-              frame={wide_frame}
-              spot={wide_frame.spot(@year.points[at])}
-              text="Without {month_names[at]}"
-            />
-          }
-        }
-      </Chart>
+      <AuditChart audit={@results} left_out={@left_out} on.move={@year.move(value.at, value.to)}/>
       <AuditVerdict audit={@results}/>
     }
     view panel() {

@@ -1,0 +1,70 @@
+// The last passage, which puts famous data and the reader's own through the same tests.
+import ../chart/cloud { cloud }
+import ../chart/marks { Trend }
+import ../dataset { Dataset }
+import ../paste/paste_dialog { PasteDialog }
+import ../quartet { Quartet }
+import ../rules/median_slopes { median_line }
+import ./audit { Audit, AuditChart, AuditVerdict }
+import ./audit_table { AuditTable }
+import ./passage { Passage, Reading, Readings }
+
+const first_dataset = Quartet.scatter.dataset()
+
+pub view Workbench() {
+  var loaded = first_dataset
+  var left_out: Size? = none
+  var is_pasting = false
+
+  live dots = cloud(first_dataset.points)
+  live results = Audit(Dataset { ..@loaded, points: @dots.points })
+  live shown = @results.showing(@left_out)
+  live median = median_line(@shown.kept)
+
+  fn load(next: Dataset) {
+    can_glide = next.frame == @loaded.frame and next.points.size == @loaded.points.size
+    @loaded = next
+    @left_out = none
+    if can_glide { @dots.glide(next.points) } else { @dots.jump(next.points) }
+  }
+
+  <Passage id="workbench" title="Now check your own">
+    <p>
+      "In 1973, Frank Anscombe made four charts that share almost exactly the same "
+      <b class="best">"trend line"</b> ". Only one of them deserves it. Try each, and then paste "
+      "in the last chart that you put a line on."
+    </p>
+    view picture() {
+      <AuditChart audit={@results} left_out={@left_out} on.move={@dots.move(value.at, value.to)}>
+        if @median is some(median) {
+          <Trend stroke={@loaded.frame.stroke(median)} tone={:median}/>
+        }
+      </AuditChart>
+      <AuditVerdict audit={@results}/>
+    }
+    view panel() {
+      <div class="row choices" role="group" aria-label="Which numbers to plot">
+        for member in Quartet.all {
+          <button
+            aria-pressed={@results.dataset == member.dataset()}
+            on.click={load(member.dataset())}
+          >
+            {member.label}
+          </button>
+        }
+        <button on.click={@is_pasting = true}>"Paste your own…"</button>
+      </div>
+      <Readings>
+        <Reading label="Least-squares slope" value={@loaded.slope_of(@shown.line)} tone={:best}/>
+        <Reading label="Its height at zero" value={@loaded.intercept_of(@shown.line)} tone={:best}/>
+        <Reading label="Median slope" value={@loaded.slope_of(@median)} tone={:median}/>
+      </Readings>
+      if @results.line is not none {
+        <AuditTable audit={@results} left_out={@left_out} on.choose={@left_out = value}/>
+      }
+    }
+  </Passage>
+  if @is_pasting {
+    <PasteDialog on.plot={load(value)} on.close={@is_pasting = false}/>
+  }
+}

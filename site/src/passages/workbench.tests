@@ -1,0 +1,85 @@
+import test_tabs { BrowserTab, css, open_tab, wait }
+import ./helpers { ends_of, handle_of, readings, verdict }
+
+with test_tabs
+
+const field = "Cells from a spreadsheet"
+
+fn plot(tab: BrowserTab, cells: Str) {
+  tab.click("Paste your own…")
+  tab.type(field, "")
+  tab.paste(field, cells)
+  tab.click("Plot them")
+}
+
+test "Anscombe's four charts share a line, but not a verdict" {
+  tab = open_tab("/")
+  for (label, median, finding) in [
+    ("A curve", "0.500", "and equally, on Point 6 and Point 8."),
+    ("One stray", "0.346", "Point 3. Without it, the slope moves from 0.500 to 0.345."),
+    ("One far point", "0.503", "Point 8. Without it, the rest all have the same"),
+    ("A cloud", "0.502", "Point 3. Without it, the slope moves from 0.500 to 0.592."),
+  ] {
+    tab.click(label)
+    wait(1s)
+    expect readings(tab, "#workbench") == ["0.500", "3.00", median]
+    expect ends_of(tab, "#workbench .trend.best") == [390, 90]
+    expect verdict(tab, "#workbench").contains(finding)
+  }
+}
+
+test "pasted cells are fitted in their own units, with or without a point" {
+  tab = open_tab("/")
+  plot(tab, "Shop\tStaff\tProfit\nLeeds\t1\t1.5\nYork\t2\t2.25\nHull\t3\t3\nBath\t10\t0.5")
+  expect tab.texts(css("#workbench .title")) == ["↑ Profit", "Staff →"]
+  expect tab.texts(css("#workbench .ticks.across span")) == ["0", "2", "4", "6", "8", "10", "12"]
+  expect readings(tab, "#workbench") == ["−0.180", "2.53", "0.319"]
+  expect verdict(tab, "#workbench")
+    .ends_with("Bath. Without it, the slope reverses from −0.180 to 0.750.")
+  expect tab.texts(css("#workbench tbody tr")).last() == "Bath 0.750 +0.930"
+
+  tab.click("Leave out Bath")
+  expect readings(tab, "#workbench") == ["0.750", "0.750", "0.750"]
+  expect ends_of(tab, "#workbench .trend.median") == [377, -857]
+}
+
+test "a mistake keeps the dialog, the text and the chart" {
+  tab = open_tab("/")
+  plot(tab, "1, 2\n3, four")
+  expect tab.has_text(css("dialog .alert"), "“four” isn’t a number")
+  tab.click("Cancel")
+  expect tab.count(css("#workbench .dot")) == 11
+  tab.click("Paste your own…")
+  expect tab.value(field) == "1, 2\n3, four"
+}
+
+test "fewer points can be pasted during a glide, and while a later one is left out" {
+  tab = open_tab("/")
+  tab.click("A curve")
+  tab.click("Leave out Point 11")
+  plot(tab, "1, 1\n2, 3")
+  wait(1s)
+  expect tab.count(css("#workbench .dot")) == 2
+  expect readings(tab, "#workbench") == ["2.00", "−1.00", "2.00"]
+  expect verdict(tab, "#workbench").contains("and equally, on Point 1 and Point 2.")
+}
+
+test "one point, a column and a perfect line each get their own explanation" {
+  tab = open_tab("/")
+  plot(tab, "0, 0")
+  expect verdict(tab, "#workbench").contains("It takes at least two points")
+  plot(tab, "2.5, 1\n2.5, 4\n2.50, 9")
+  expect verdict(tab, "#workbench").contains("Every point has the same horizontal position, 2.5.")
+  expect readings(tab, "#workbench") == ["None", "None", "None"]
+  plot(tab, "0.1, 0.3\n0.2, 0.6\n0.7, 2.1")
+  expect verdict(tab, "#workbench").starts_with("No one point matters.")
+}
+
+test "the most rows, of the largest numbers, are fitted and can be moved" {
+  tab = open_tab("/")
+  rows = List.filled_by(100, i => "{999_999_999 - i * 20_202_020}\t{i * i * 204_060 - 999_999_999}")
+  plot(tab, rows.join("\n"))
+  expect readings(tab, "#workbench") == ["−1.000", "−329,968,980", "−1.000"]
+  for _ in 0..5 { tab.press_in(handle_of("#workbench", "Point 1"), "shift+up") }
+  expect verdict(tab, "#workbench").contains("depends most on Point 1.")
+}
