@@ -8,6 +8,7 @@ import ./passages/medians { Medians }
 import ./passages/leave_out { LeaveOut }
 import ./passages/column { Column }
 import ./passages/workbench { Workbench }
+import ./passages/takeaways { Takeaways }
 
 view Page() {
   <main>
@@ -24,5 +25,6 @@ view Page() {
     <LeaveOut/>
     <Column/>
     <Workbench/>
+    <Takeaways/>
   </main>
 }

@@ -8,3 +8,13 @@ test "the page fits a phone" {
   expect tab.title() == "The Line of Best Fit"
   expect not tab.overflows_horizontally(css("html"))
 }
+
+test "each takeaway links to the passage that showed it" {
+  tab = open_tab("/")
+  titles = List.filled_by(4, i => {
+    target = tab.attribute(css("footer li:nth-child({i + 1}) a"), "href") else ""
+    tab.texts(css("{target} h2")).join("")
+  })
+
+  expect titles == ["Draw it yourself", "Turn it on its side", "Put it to a vote", "Leave one out"]
+}
