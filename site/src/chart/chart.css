@@ -19,6 +19,15 @@
 .ticks.across { grid-area: across }
 .ticks.across span { width: 0; justify-content: center }
 
+/* Long numbers are thinned out, down to the two ends on a phone. */
+.ticks.crowded span:first-child { justify-content: start }
+.ticks.crowded span:last-child { justify-content: end }
+.crowded span:is(:nth-child(even), :nth-last-child(2)):not(:first-child, :last-child) { visibility: hidden }
+
+@media (width < 36rem) {
+  .crowded span:not(:first-child, :last-child) { visibility: hidden }
+}
+
 .plot { grid-area: plot; position: relative }
 
 svg {
@@ -32,6 +41,9 @@ svg {
 
 .tag {
   position: absolute;
+  max-width: 100%;
+  overflow: hidden;
+  text-overflow: ellipsis;
   margin-top: -1.1rem;
   padding: 0.1rem 0.45rem;
   border-radius: 0.3rem;

@@ -15,8 +15,9 @@ pub view Chart(frame: Frame, label: Str, children: view(), overlay: view() = vie
       </svg>
       overlay()
     </div>
-    <div class="ticks across" aria-hidden="true">
-      for tick in frame.across.ticks() { <span>{frame.across.number(tick)}</span> }
+    numbers = frame.across.ticks().map(tick => frame.across.number(tick))
+    <div class="ticks across" class.crowded={numbers.any(number => number.char_count() > 4)} aria-hidden="true">
+      for number in numbers { <span>{number}</span> }
     </div>
     <div class="title across">"{frame.across.label} →"</div>
   </div>
@@ -35,7 +36,7 @@ view Grid(frame: Frame) {
   </g>
 }
 
-// A few words above a spot. Near an edge they slide inward, so as to stay on the page.
+// A few words above a spot. They slide inward as it nears a side, so as to stay over the chart.
 pub view Tag(frame: Frame, spot: Spot, text: Str) {
   across = spot.x / width * 100.0
 
@@ -43,7 +44,7 @@ pub view Tag(frame: Frame, spot: Spot, text: Str) {
     class="tag"
     style.left="{across}%"
     style.top="{spot.y / frame.height * 100.0}%"
-    style.translate="{if 15.0 < across < 85.0 { -50.0 } else { -across }}% -100%"
+    style.translate="{-across}% -100%"
   >
     {text}
   </span>

@@ -51,7 +51,10 @@ pub fn Axis.number(self, coordinate: Int) -> Text {
   var places = @places
   while places > 0 and coordinate % 10.pow(@places - places + 1) == 0 { places -= 1 }
 
-  ratio(coordinate, 1).times(@unit()).to_fixed(places)
+  text = ratio(coordinate, 1).times(@unit()).to_fixed(places)
+
+  // Four digits may well be a year, which takes no comma.
+  if coordinate.abs() < 10_000 * 10.pow(@places) { text.replace(",", "") } else { text }
 }
 
 pub fn Axis.ticks(self) -> List<Int> {

@@ -5,6 +5,7 @@ const sample = Frame {
 
 expect sample.across.ticks() == [-100, 0, 100, 200]
 expect [1000, 1060, 1234, 0].map(y => sample.up.number(y)) == ["10", "10.6", "12.34", "0"]
+expect [202_700, 1_234_500].map(y => sample.up.number(y)) == ["2027", "12,345"]
 expect sample.spot(Point { x: 50, y: 1060 }) == Spot { x: 300.0, y: 360.0 }
 expect sample.point_at(Spot { x: 300.9, y: 360.9 }) == Point { x: 50, y: 1060 }
 expect sample.point_at(Spot { x: -50.0, y: -50.0 }) == Point { x: -100, y: 1240 }

@@ -12,6 +12,8 @@ line, rect, circle { vector-effect: non-scaling-stroke }
   stroke-opacity: 0.45;
 }
 
+.many { opacity: 0.4 }
+
 @media (width < 36rem) {
   .dot { r: 8.5px }
 }

@@ -31,7 +31,7 @@ pub view Tile(square: Square) {
 
 // Each point's miss, and the square on it.
 pub view Squares(frame: Frame, points: [Point], stroke: Stroke, tone: Tone) {
-  <g class="squares {tone.name}">
+  <g class="squares {tone.name}" class.many={points.size > 25}>
     for i, point in points key i {
       spot = frame.spot(point)
       <Tile square={stroke.square_to(spot)}/>

@@ -25,13 +25,14 @@ pub fn Audit.showing(self, left_out: Size?) -> Refit {
   @refits[at]
 }
 
-// Any children are drawn beneath the refits.
+// Any children are drawn between the lines and the dots.
 pub view AuditChart(audit: Audit, left_out: Size?, on.move: Move, children: view() = view() {}) {
   (frame, points, names) = (audit.dataset.frame, audit.dataset.points, audit.dataset.names)
 
   <Chart frame={frame} label="The best line, refitted without each point">
-    children()
     <Refits audit={audit} left_out={left_out}/>
+    children()
+    <Dots frame={frame} points={audit.showing(left_out).kept}/>
     view overlay() {
       <PointHandles frame={frame} points={points} names={names} on.move={on.move(value)}/>
       if left_out is some(at) {
@@ -61,7 +62,6 @@ view Refits(audit: Audit, left_out: Size?) {
     spot = frame.spot(audit.dataset.points[at])
     <circle class="left-out yours" cx={spot.x} cy={spot.y} r="8"/>
   }
-  <Dots frame={frame} points={shown.kept}/>
 }
 
 pub view AuditVerdict(audit: Audit) {
@@ -75,13 +75,17 @@ pub view AuditVerdict(audit: Audit) {
         }
         else => {
           "The conclusion depends most, and equally, on "
-          <b class="yours">{audit.leaders.map(at => audit.dataset.names[at]).join(" and ")}</b> "."
+          <b class="yours">{listed(audit.leaders.map(at => audit.dataset.names[at]))}</b> "."
         }
       }
     </Verdict>
   } else {
     <NoSlope frame={audit.dataset.frame} points={audit.dataset.points}/>
   }
+}
+
+fn listed(names: [Text]) -> Text {
+  "{names[..names.size - 1].join(", ")} and {names[names.size - 1]}"
 }
 
 fn consequence(dataset: Dataset, line: Line, refit: Refit) -> Text {

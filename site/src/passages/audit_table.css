@@ -7,6 +7,12 @@
 button::after { content: ""; position: absolute; inset: 0 }
 button[aria-pressed="true"] { background: none; text-decoration: line-through }
 
-.change { display: grid; grid-template-columns: minmax(3.4rem, auto) minmax(2rem, 7rem); gap: 0.4rem; align-items: center; justify-content: start }
+.change {
+  display: grid;
+  grid-template-columns: 1fr clamp(2rem, 8vw, 6rem);
+  gap: 0.5rem;
+  align-items: center;
+}
+
 .change.yours { color: var(--tone); font-weight: 700 }
 .bar { height: 0.6rem; min-width: 1px; background: var(--tone) }

@@ -73,11 +73,11 @@ pub view Column() {
         }
       </Readings>
       if @best is none {
-        <NoSlope frame={close_frame} points={@points}/>
         <label>
           "Try any tilt"
           <input type="range" min="-400" max="400" value={edit @tilt}/>
         </label>
+        <NoSlope frame={close_frame} points={@points}/>
       }
     }
   </Passage>

@@ -14,7 +14,7 @@ h2 { font: 700 1.75rem / 1.15 var(--font-heading); letter-spacing: -0.01em }
 h2::before { content: counter(passage) / ""; margin-right: 0.6rem; color: var(--muted-foreground); font-weight: 400 }
 
 .picture, .panel { display: grid; grid-template-columns: minmax(0, 1fr); gap: 1rem; align-self: start }
-.picture { grid-area: picture; position: sticky; top: 1rem }
+.picture { grid-area: picture; position: sticky; top: 1rem; max-width: max(26rem, 100svh - 5rem) }
 .panel { grid-area: panel }
 
 dl { display: grid; grid-auto-flow: column; grid-auto-columns: minmax(0, 1fr); gap: 1rem; margin: 0 }
@@ -39,6 +39,7 @@ dd {
   background: var(--paper);
   font-size: 0.95rem;
   line-height: 1.5;
+  overflow-wrap: anywhere;
 }
 
 @media (width < 56rem) {

@@ -52,8 +52,8 @@ pub view Workbench() {
             {member.label}
           </button>
         }
-        <button on.click={@is_pasting = true}>"Paste your own…"</button>
       </div>
+      <div><button class="primary" on.click={@is_pasting = true}>"Paste your own…"</button></div>
       <Readings>
         <Reading label="Least-squares slope" value={@loaded.slope_of(@shown.line)} tone={:best}/>
         <Reading label="Its height at zero" value={@loaded.intercept_of(@shown.line)} tone={:best}/>

@@ -83,3 +83,15 @@ test "the most rows, of the largest numbers, are fitted and can be moved" {
   for _ in 0..5 { tab.press_in(handle_of("#workbench", "Point 1"), "shift+up") }
   expect verdict(tab, "#workbench").contains("depends most on Point 1.")
 }
+
+test "long names and numbers still fit a phone" {
+  tab = open_tab("/")
+  tab.resize(340, 700)
+  name = "Llanfairpwllgwyngyll".repeat(4)
+  plot(
+    tab,
+    "A, 100000000, 5\nB, 200000000, 900000000\nC, 300000000, 7\n{name}, 900000000, -900000000",
+  )
+  tab.click("Leave out {name}")
+  expect not tab.overflows_horizontally(css("html"))
+}
