@@ -39,9 +39,13 @@ fn is_heading(entry: Entry) -> Bool { is_word(entry.across) and is_word(entry.up
 
 // A mistyped number such as "1,5" or "1e3" isn't a word, or its row would be lost as a heading.
 fn is_word(cell: Str) -> Bool {
-  digits = cell.bytes.count(byte => byte.is_digit())
-  digits == 0 or cell.bytes.count(byte => byte is 'a'..='z' | 'A'..='Z') >= 2
+  first = cell.bytes.first() else return false
+  is_letter(first)
+    or cell.bytes.count(is_letter) >= 2
+    or not cell.bytes.any(byte => byte.is_digit())
 }
+
+fn is_letter(byte: u8) -> Bool { byte is 'a'..='z' | 'A'..='Z' }
 
 fn entries_of(text: Str) -> List<Entry> fails Unreadable {
   separator: csv.Separator = if text.has('\t') { '\t' } else if text.has(';') { ';' } else { ',' }

@@ -24,6 +24,8 @@ expect refusal("1, 2\n3").starts_with("“3” doesn’t fit")
 expect refusal("1, 2\n3, 4,000").starts_with("“3 | 4 | 000” doesn’t fit")
 expect refusal("1,200, 30").contains("has three numbers")
 expect refusal("1\t2\n3\t").starts_with("A cell is empty")
+expect refusal("May\t\t\nJune\t1\t2").starts_with("A cell is empty")
+expect refusal("Q1, Q2\n3, 4") == ""
 expect refusal("1, oops\n3, 4").starts_with("“oops” isn’t a number")
 expect refusal("1,5;2,5\n3;4").starts_with("“1,5” isn’t a number")
 expect refusal("1, 2\n\"3, 4").contains("quotation marks")
