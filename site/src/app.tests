@@ -18,3 +18,8 @@ test "each takeaway links to the passage that showed it" {
 
   expect titles == ["Draw it yourself", "Turn it on its side", "Put it to a vote", "Leave one out"]
 }
+
+test "nothing that a reader presses makes the page panic" {
+  set_time_limit(3m)
+  open_tab("/").run_random_steps(60)
+}

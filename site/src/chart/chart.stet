@@ -16,7 +16,11 @@ pub view Chart(frame: Frame, label: Str, children: view(), overlay: view() = vie
       overlay()
     </div>
     numbers = frame.across.ticks().map(tick => frame.across.number(tick))
-    <div class="ticks across" class.crowded={numbers.any(number => number.char_count() > 4)} aria-hidden="true">
+    <div
+      class="ticks across"
+      class.crowded={numbers.any(number => number.char_count() > 4)}
+      aria-hidden="true"
+    >
       for number in numbers { <span>{number}</span> }
     </div>
     <div class="title across">"{frame.across.label} →"</div>

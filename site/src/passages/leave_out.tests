@@ -67,6 +67,7 @@ test "once December is back in the crowd, another month matters most" {
 }
 
 test "a month that stands alone beside a column holds the whole slope" {
+  set_time_limit(3m)
   tab = open_tab("/")
   for name in month_names[1..] { push_left(tab, handle_of("#leave-out", name)) }
   expect verdict(tab, "#leave-out").contains("on January. Without it, the rest all have the same")

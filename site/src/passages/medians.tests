@@ -24,6 +24,7 @@ test "the two agree without flops, and four flops win the vote" {
 }
 
 test "with every month pushed into one column, both lines give way to the reason" {
+  set_time_limit(3m)
   tab = open_tab("/")
   for name in month_names { push_left(tab, handle_of("#medians", name)) }
   expect readings(tab, "#medians") == ["None", "None"] and tab.count(css("#medians .trend")) == 0

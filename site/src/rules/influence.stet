@@ -14,6 +14,9 @@ pub fn leave_each_out(points: [Point]) -> List<Refit> {
     refit.kept == points[..at] + points[at + 1..] and refit.line == best_line(refit.kept)
   }
 
+  // Putting the one point back restores the data, with nothing lost or counted twice.
+  claim every at, refit in result { is_permutation(refit.kept + [points[at]], points) }
+
   var found = List<Refit>()
   for at in 0..points.size {
     var kept: List<Point> = points
