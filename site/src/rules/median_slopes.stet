@@ -13,11 +13,7 @@ pub fn pairs_by_slope(points: [Point]) -> List<Pair> {
   claim result.is_empty() == share_one_x(points)
 
   var pairs = List<Pair>()
-  for at, point in points {
-    invariant pairs.is_empty() == share_one_x(points[..at])
-
-    pairs.append(pairs_with(point, points[..at]))
-  }
+  for at, point in points { pairs.append(pairs_with(point, points[..at])) }
 
   pairs.sort_with((a, b) => a.rise() * b.run() < b.rise() * a.run())
   pairs

@@ -83,6 +83,8 @@ proof fn spread_is_zero_only_in_a_column(points: [Point]) {
     rest = points[..points.size - 1]
     spread_is_zero_only_in_a_column(rest)
     spread_around_is_zero_only_there(last.x, rest)
+
+    // A new point adds its squared distance from each of the others.
     prove spread(points) == spread(rest) + spread_around(last.x, rest)
   }
 }
