@@ -3,6 +3,10 @@ line, rect, circle { vector-effect: non-scaling-stroke }
 .dot { fill: var(--foreground); stroke: var(--paper); stroke-width: 1.5 }
 .trend { stroke: var(--tone); stroke-width: 3 }
 .trend.ghost { stroke-width: 1.75; stroke-dasharray: 6 5 }
+
+/* The gaps let the least-squares line show through where the two agree. */
+.trend.median { stroke-dasharray: 14 7 }
+
 .miss { stroke: var(--tone); stroke-width: 2 }
 
 .square {

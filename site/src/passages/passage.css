@@ -19,7 +19,7 @@ h2::before { content: counter(passage) / ""; margin-right: 0.6rem; color: var(--
 
 dl { display: grid; grid-auto-flow: column; grid-auto-columns: minmax(0, 1fr); gap: 1rem; margin: 0 }
 .reading { display: grid; align-content: space-between; padding-top: 0.4rem; border-top: 3px solid var(--tone) }
-.reading.ghost { border-top-style: dashed }
+.reading.ghost, .reading.median { border-top-style: dashed }
 dt { font-size: 0.8rem; line-height: 1.3; color: var(--muted-foreground) }
 
 dd {
