@@ -29,6 +29,14 @@ test "dragging one end swings the line about the other, and the smallest total i
   expect readings(tab, "#by-hand") == ["71.21", "71.21"]
 }
 
+test "a handle that's held off center doesn't jump to the pointer" {
+  tab = open_tab("/")
+  tab.point_at(left_end, 18.0, 30.0)
+  tab.pointer_down()
+  tab.point_at(css(plot), 60.0, 372.0)
+  expect readings(tab, "#by-hand")[0] == "164.88"
+}
+
 test "the whole line lifts without turning, and stops at the top" {
   tab = open_tab("/")
   tab.press_in("Your whole line", "shift+up")

@@ -1,5 +1,5 @@
 import test_tabs { css, open_tab, wait }
-import ./helpers { drag_to, ends_of, handle_of, measure, push_left, verdict }
+import ./helpers { box_of, drag_to, ends_of, handle_of, measure, push_left, verdict }
 
 with test_tabs
 
@@ -43,6 +43,7 @@ test "the tour leaves out one month at a time, and keeps all the others" {
 
   expect tab.is_visible("Without December") and tab.is_visible("Leave out each in turn")
   expect ends_of(tab, "#leave-out .trend.best") == [441, 71]
+  expect box_of(tab, "#leave-out .square:nth-of-type(2)") == [84, 390, 54, 54]
   expect ends_of(tab, "#leave-out .trend.ghost") == [352, 380]
 }
 

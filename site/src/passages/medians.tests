@@ -1,5 +1,5 @@
 import test_tabs { css, open_tab, wait }
-import ./helpers { drag_to, ends_of, handle_of, measure, push_left, readings, verdict }
+import ./helpers { ends_of, handle_of, measure, push_left, readings, verdict }
 
 with test_tabs
 
@@ -9,6 +9,7 @@ test "the median line resists a flop that halves the least-squares slope" {
   expect ends_of(tab, "#medians .trend.median") == [442, 71]
   expect ends_of(tab, "#medians .trend.best") == [381, 201]
   expect tab.count(css(".threads line")) == 66 and tab.count(css(".threads .middle")) == 2
+  expect measure(tab, ".threads line:first-child", ["x1", "y1", "x2", "y2"]) == [503, 111, 555, 462]
   expect tab.count(css(".ballot rect")) == 66 and tab.count(css(".ballot .middle")) == 2
   expect measure(tab, ".ballot .middle:nth-of-type(33)", ["y", "height"]) == [-17, 17]
 }

@@ -1,5 +1,5 @@
 import test_tabs { css, open_tab, wait }
-import ./helpers { drag_to, ends_of, handle_of, readings, verdict }
+import ./helpers { box_of, drag_to, ends_of, handle_of, readings, verdict }
 
 with test_tabs
 
@@ -11,6 +11,7 @@ test "a distant flop reverses the slope, and leaves the old line to compare with
   expect ends_of(tab, "#outlier .trend.best") == [352, 380]
   expect ends_of(tab, "#outlier .trend.ghost") == [441, 71]
   expect tab.count(css("#outlier .square")) == 12
+  expect box_of(tab, "#outlier .square:last-of-type") == [482, 377, 73, 73]
   expect verdict(tab, "#outlier").starts_with("One month has overruled eleven")
   expect verdict(tab, "#outlier").ends_with("would rise by $793.")
 }

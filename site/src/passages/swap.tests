@@ -34,6 +34,12 @@ test "the dots trade their coordinates, at once for someone who wants less motio
   expect february(tab) == (24.0, 56.0)
   tab.click("Swap the axes")
   expect february(tab) == (56.0, 24.0)
+
+  // The swapped line's miss now runs sideways, for 13.8 of the chart's 180 steps.
+  miss = tab.bounding_box(css("#swap .swapped .square:nth-of-type(2)"))
+  plot = tab.bounding_box(css("#swap .plot"))
+  expect ((miss.x - plot.x) / plot.width * 180.0).round() == 42.0
+  expect (miss.width / plot.width * 180.0).round() == 14.0
 }
 
 test "swapping again in the middle of the turn goes back" {

@@ -8,6 +8,9 @@ test "the map doesn't give the answer away until it's revealed" {
   expect tab.count(css("#valley polygon, #valley .lowest, #valley .trend.best")) == 0
   tab.click("Reveal the bowl")
   expect tab.count(css("#valley polygon")) == 8
+  inner_ring = tab.attribute(css("#valley polygon:last-of-type"), "points") else ""
+  expect inner_ring.starts_with("209.3,87.0 ")
+  expect tab.texts(css("#valley text"))[7..] == ["75", "63.08"]
   expect measure(tab, "#valley .lowest", ["cx", "cy"]) == [143, 87]
   expect readings(tab, "#by-hand")[1] == "63.08"
 }
