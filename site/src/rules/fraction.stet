@@ -11,6 +11,16 @@ pub spec fn is_less(a: Fraction, b: Fraction) -> Bool {
   a.top() * b.bottom() < b.top() * a.bottom()
 }
 
+// If a/p is below c/r, then any b/q is above the first or below the second.
+pub proof fn order_has_no_gap(a: Int, p: Int, b: Int, q: Int, c: Int, r: Int) {
+  require p > 0 and q > 0 and r > 0
+  claim if a * r < c * p { a * q < b * p or b * r < c * q }
+
+  scaling_keeps_order(a * r, c * p, q)
+  scaling_keeps_order(a * q, b * p, r)
+  scaling_keeps_order(b * r, c * q, p)
+}
+
 pub fn Fraction.new(take numerator: Integer, take denominator: Integer) -> Fraction {
   proved require denominator.value() > 0
 

@@ -1,7 +1,9 @@
 // The influence test, which refits the line without each point in turn.
-import ./fraction { Fraction }
+import ./fraction { Fraction, order_has_no_gap }
 import ./least_squares { best_line }
 import ./line { Line, Point }
+
+part proofs/influence
 
 // The points that were kept, and their best line if they have one.
 pub data Refit { kept: List<Point>, line: Line? }
@@ -41,8 +43,17 @@ spec fn changes_more(line: Line, first: Line?, second: Line?) -> Bool {
   scaled_swing(line, b) * (a.run * line.run) < scaled_swing(line, a) * (b.run * line.run)
 }
 
+spec fn keeps_slope(line: Line, refit: Line?) -> Bool {
+  refit is some(without) and without.rise * line.run == line.rise * without.run
+}
+
 // How much steeper the refit is than the line.
-pub fn swing(line: Line, refit: Line) -> Fraction { refit.slope().minus(line.slope()) }
+pub fn swing(line: Line, refit: Line) -> Fraction {
+  claim result.top() == refit.rise * line.run - line.rise * refit.run
+  claim result.bottom() == refit.run * line.run
+
+  refit.slope().minus(line.slope())
+}
 
 fn swing_size(line: Line, refit: Line) -> Fraction {
   claim result.top() == scaled_swing(line, refit) and result.bottom() == refit.run * line.run
@@ -70,11 +81,20 @@ pub fn most_influential(line: Line, refits: [Refit]) -> List<Size> {
         and every other in refits { not changes_more(line, other.line, refit.line) })
   }
 
+  // No point is named twice, which would read as a tie.
+  claim every later in 0..result.size {
+    every earlier in 0..later { result[earlier] < result[later] }
+  }
+
+  // The reader is never told that no point matters when one does.
+  claim result.is_empty() == every refit in refits { keeps_slope(line, refit.line) }
+
   var found = List<Size>()
   for at, refit in refits {
     if is_a_leader(line, refit, refits) { found.push(at) }
   }
 
+  proof any_change_has_a_leader(line, refits)
   found
 }
 

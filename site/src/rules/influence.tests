@@ -23,6 +23,10 @@ test "points that swing the slope equally far in opposite directions tie" {
   expect leaders(points_at([(0, 0), (1, 5), (2, 0)])) == [0, 2]
 }
 
+test "twins that tie are each named once" {
+  expect leaders(points_at([(0, 0), (0, 0), (1, 6), (2, 0), (2, 0)])) == [0, 1, 3, 4]
+}
+
 test "no point is blamed when they all lie on the line" {
   expect leaders(points_at([(0, 1), (1, 3), (5, 11)])).is_empty()
 }
