@@ -12,18 +12,38 @@ pub fn Pair.run(self) -> i128 { @right.x - @left.x }
 pub fn pairs_by_slope(points: [Point]) -> List<Pair> {
   claim result.is_empty() == share_one_x(points)
 
+  // Each two points that have a slope get exactly one vote. A point's twin has votes of its own.
+  claim every pair: Pair {
+    result.count_of(pair) == points.count_of(pair.left) * points.count_of(pair.right)
+  }
+
   var pairs = List<Pair>()
-  for at, point in points { pairs.append(pairs_with(point, points[..at])) }
+  for at, point in points {
+    invariant every pair: Pair {
+      pairs.count_of(pair) == points[..at].count_of(pair.left) * points[..at].count_of(pair.right)
+    }
+
+    pairs.append(pairs_with(point, points[..at]))
+  }
 
   pairs.sort_with((a, b) => a.rise() * b.run() < b.rise() * a.run())
   pairs
 }
 
+// How many of the others make this pair with the point.
+spec fn partners(pair: Pair, point: Point, others: [Point]) -> Int {
+  if point == pair.left { return others.count_of(pair.right) }
+  if point == pair.right { others.count_of(pair.left) } else { 0 }
+}
+
 fn pairs_with(point: Point, others: [Point]) -> List<Pair> {
   claim result.is_empty() == every other in others { other.x == point.x }
+  claim every pair: Pair { result.count_of(pair) == partners(pair, point, others) }
 
   var pairs = List<Pair>()
-  for other in others {
+  for at, other in others {
+    invariant every pair: Pair { pairs.count_of(pair) == partners(pair, point, others[..at]) }
+
     if other.x < point.x { pairs.push(Pair { left: other, right: point }) }
     if other.x > point.x { pairs.push(Pair { left: point, right: other }) }
   }
