@@ -1,6 +1,7 @@
 // The made-up business that the essay follows. Its amounts are in tenths of a thousand dollars.
-import ./chart/frame { Axis, Frame }
-import ./rules/fraction { Fraction }
+import ./chart/frame { Axis, Frame, areas_keep_order }
+import ./rules/ends { Ends }
+import ./rules/fraction { Fraction, is_less, rounding_keeps_order }
 import ./rules/least_squares { best_line }
 import ./rules/line { Line, Point }
 
@@ -41,6 +42,27 @@ pub const close_frame = Frame {
 pub const wide_frame = Frame {
   across: Axis { label: ads, high: 400, step: 40 },
   up: Axis { label: sales, high: 320, step: 40 },
+}
+
+// The total that's shown for the revealed line.
+pub fn revealed_area() -> Fraction {
+  claim best_line(months) == months_line and result == close_frame.area(months_line, months)
+
+  close_frame.area(months_line, months)
+}
+
+// The total that's shown for the reader's line.
+pub fn area_of(drawn: Ends) -> Fraction {
+  claim result == close_frame.area(drawn.line(), months)
+
+  // The reader never beats the revealed line, and never seems to once the totals are rounded.
+  claim not is_less(result, revealed_area())
+  claim result.rounded(2).value() >= revealed_area().rounded(2).value()
+
+  area = close_frame.area(drawn.line(), months)
+  proof areas_keep_order(close_frame, drawn.line(), months_line, months)
+  proof rounding_keeps_order(area, revealed_area(), 2)
+  area
 }
 
 pub fn dollars(amount: Fraction) -> Text {

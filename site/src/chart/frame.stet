@@ -1,13 +1,16 @@
 // Where things go in a chart. Floats begin here, and only ever decide what's drawn.
-import ../rules/fraction { Fraction, ratio }
-import ../rules/line { Coordinate, Line, Point }
+import ../rules/fraction { Fraction, is_less, ratio }
+import ../rules/line { Coordinate, Line, Point, beats, scaled_error }
 
 // Every chart is this wide in its own drawing units, whatever its size on the screen.
 pub const width = 600.0
 
+// Ten to any higher power wouldn't fit an Int.
+const max_places = 18
+
 // An axis has a tick at every `step`, and its coordinates have this many decimal `places`.
 pub data Axis { label: Text, low: Coordinate = 0, high: Coordinate, step: Int, places: Size = 1 }
-  where low < high and step > 0
+  where low < high and step > 0 and places <= max_places
 
 pub data Frame { across: Axis, up: Axis, height: F64 = 480.0 }
 
@@ -105,5 +108,20 @@ pub fn Stroke.square_to(self, spot: Spot) -> Square {
 
 // A line's total squared error, in the units that the axis shows.
 pub fn Frame.area(self, line: Line, points: [Point]) -> Fraction {
+  spec scale = line.run * 10.power(@up.places)
+  claim result.top() == scaled_error(line, points) and result.bottom() == scale * scale
+
   line.total_error(points).times(@up.unit()).times(@up.unit())
+}
+
+// In any chart's units, a line has the smaller area exactly when it beats the other.
+pub proof fn areas_keep_order(frame: Frame, line: Line, rival: Line, points: [Point]) {
+  claim is_less(frame.area(line, points), frame.area(rival, points)) == beats(line, rival, points)
+
+  unit = 10.power(frame.up.places)
+  scaling_keeps_order(
+    scaled_error(line, points) * (rival.run * rival.run),
+    scaled_error(rival, points) * (line.run * line.run),
+    unit * unit,
+  )
 }

@@ -17,3 +17,8 @@ test "a square stands on its miss, and turns inward at the chart's edge" {
   expect level.square_to(Spot { x: 10.0, y: 150.0 }).x == 10.0
   expect level.square_to(Spot { x: 590.0, y: 230.0 }).x == 560.0
 }
+
+test "an area is in the upward axis's units, squared" {
+  level = Line { rise: 0, base: 1000, run: 1 }
+  expect sample.area(level, [Point { x: 0, y: 1150 }]).to_fixed(2) == "2.25"
+}

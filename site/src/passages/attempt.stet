@@ -1,8 +1,7 @@
 // The reader's attempt to fit the months by hand.
 import ../chart/motion { animate }
 import ../rules/ends { Ends }
-import ../rules/fraction { Fraction }
-import ../story { close_frame, months, months_line }
+import ../story { area_of, revealed_area }
 
 const start = Ends { left: 90, right: 80 }
 const max_trail = 800
@@ -16,10 +15,8 @@ pub var is_revealed = false
 pub var reveal_progress = 0.0
 
 pub live area = area_of(@held)
-pub live best_area = close_frame.area(months_line, months)
+pub live best_area = revealed_area()
 pub live is_untouched = @held == start
-
-fn area_of(drawn: Ends) -> Fraction { close_frame.area(drawn.line(), months) }
 
 pub fn move_to(next: Ends) {
   if next == @held { return }

@@ -1,5 +1,5 @@
 // A line that's drawn by hand, which is held at two places and described by its height at each.
-import ./line { Line, Point }
+import ./line { Line, Point, scaled_miss }
 
 pub const left_x = 20
 pub const right_x = 180
@@ -11,7 +11,12 @@ pub data Ends { left: Height, right: Height }
 pub fn Ends.left_point(self) -> Point { Point { x: left_x, y: @left } }
 pub fn Ends.right_point(self) -> Point { Point { x: right_x, y: @right } }
 pub fn Ends.middle(self) -> Point { Point { x: (left_x + right_x) / 2, y: (@left + @right) / 2 } }
-pub fn Ends.line(self) -> Line { Line.through(@left_point(), @right_point()) }
+
+pub fn Ends.line(self) -> Line {
+  claim scaled_miss(result, @left_point()) == 0 and scaled_miss(result, @right_point()) == 0
+
+  Line.through(@left_point(), @right_point())
+}
 
 // Raises or lowers the whole line, until one of its ends reaches the edge of the chart.
 pub fn Ends.lifted(self, amount: Int) -> Ends {

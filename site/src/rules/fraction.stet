@@ -43,6 +43,8 @@ pub fn Fraction.is_below(self, other: Fraction) -> Bool {
 pub fn Fraction.sign(self) -> Int { @numerator.sign() }
 
 pub fn Fraction.times(self, other: Fraction) -> Fraction {
+  claim result.top() == @top() * other.top() and result.bottom() == @bottom() * other.bottom()
+
   Fraction(@numerator.mul(other.numerator), @denominator.mul(other.denominator))
 }
 
@@ -64,10 +66,35 @@ pub fn Fraction.to_float(self) -> F64 {
   @numerator.divide_to_float(@denominator) else panic("coordinates are far too small for that")
 }
 
-// Writes the number with this many decimal places. A half is rounded away from zero.
-pub fn Fraction.to_fixed(self, places: Size) -> Text {
+// The digits that are shown with this many decimal places, so 2/3 to two places is 67. A half is
+// rounded away from zero.
+pub fn Fraction.rounded(self, places: Size) -> Integer {
+  spec error = result.value() * @bottom() - @top() * big.power(10, places)
+  claim -@bottom() < 2 * (if @top() < 0 { -error } else { error }) <= @bottom()
+
   scaled = @numerator.mul(Integer.from_int(10).pow(places))
-  rounded = scaled.div_rounded(@denominator, :half_up) else panic("a denominator isn't zero")
+  prove scaled.value() == @top() * big.power(10, places)
+  prove big.power(10, places) > 0
+  prove (scaled.value() < 0) == (@top() < 0)
+  prove not @denominator.negative and @denominator.magnitude.value() == @bottom()
+  scaled.div_rounded(@denominator, :half_up) else panic("a denominator isn't zero")
+}
+
+// Rounding can make two numbers look equal, but it never makes the larger look smaller.
+pub proof fn rounding_keeps_order(a: Fraction, b: Fraction, places: Size) {
+  claim if a.rounded(places).value() < b.rounded(places).value() { is_less(a, b) }
+
+  (m, n) = (a.rounded(places).value(), b.rounded(places).value())
+  scale = big.power(10, places)
+  scaling_keeps_order(2 * a.top() * scale, (2 * m + 1) * a.bottom(), b.bottom())
+  scaling_keeps_order((2 * n - 1) * b.bottom(), 2 * b.top() * scale, a.bottom())
+  scaling_keeps_order(m, n, a.bottom() * b.bottom())
+  scaling_keeps_order(a.top() * b.bottom(), b.top() * a.bottom(), scale)
+}
+
+// Writes the number with this many decimal places.
+pub fn Fraction.to_fixed(self, places: Size) -> Text {
+  rounded = @rounded(places)
   digits = rounded.magnitude.decimal().pad_start(places + 1, '0')
   whole = digits.size - places
 

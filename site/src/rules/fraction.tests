@@ -14,3 +14,13 @@ test "fractions that a float can't tell apart are still in order" {
   expect ratio(huge, huge + 1).is_below(ratio(huge + 1, huge + 2))
   expect not ratio(1, 2).is_below(ratio(2, 4))
 }
+
+test "the text has the rounded digits, in groups of three" (top: i32, bottom: u16) {
+  places = each(0, 1, 2, 9)
+  number = ratio(top, i128(bottom) + 1)
+  digits = number.rounded(places).to_int() else panic("an i32 has room for nine places")
+  (whole, part) = (digits.abs() / 10.pow(places), digits.abs() % 10.pow(places))
+  decimals = if places == 0 { "" } else { ".{part.zero_pad(places)}" }
+  expect number.to_fixed(places)
+    == "{if digits < 0 { "−" } else { "" }}{whole.with_commas()}{decimals}"
+}
