@@ -1,18 +1,30 @@
-// The results of the influence test, as a drawing and as a sentence.
-import ../chart/chart { Chart, Tag }
-import ../chart/frame { width }
-import ../chart/marks { Dots, Squares, Trend }
-import ../chart/point_handles { Move, PointHandles }
+// The results of the influence test, from which its chart, table and verdict are drawn.
 import ../dataset { Dataset }
 import ../rules/influence { Refit, leave_each_out, most_influential }
 import ../rules/least_squares { best_line }
 import ../rules/line { Line }
-import ./no_slope { NoSlope }
-import ./passage { Verdict }
 
-pub data Audit { dataset: Dataset, line: Line?, refits: List<Refit>, leaders: List<Size> }
+// Other files can't build or change one, so its results always belong to its own points.
+pub type Audit {
+  pub readonly dataset: Dataset,
+  pub readonly line: Line?,
+  pub readonly refits: List<Refit>,
+  pub readonly leaders: List<Size>,
+}
+  claim @line == best_line(@dataset.points)
+  claim @refits.size == @dataset.points.size
+  claim every at, refit in @refits {
+    refit.kept == @dataset.points.without(at) and refit.line == best_line(refit.kept)
+  }
+  claim if @line is some(whole) {
+    @leaders == most_influential(whole, @refits)
+  } else {
+    @leaders.is_empty()
+  }
 
 pub fn Audit.new(take dataset: Dataset) -> Audit {
+  claim identical(result.dataset, old dataset)
+
   line = best_line(dataset.points)
   refits = leave_each_out(dataset.points)
   leaders = if line is some(whole) { most_influential(whole, refits) } else { [] }
@@ -21,77 +33,10 @@ pub fn Audit.new(take dataset: Dataset) -> Audit {
 
 // The points and the line to show, with this point left out or with all of them in.
 pub fn Audit.showing(self, left_out: Size?) -> Refit {
+  spec all = @dataset.points
+  claim if left_out is some(at) { result.kept == all.without(at) } else { result.kept == all }
+  claim result.line == best_line(result.kept)
+
   at = left_out else return Refit { kept: @dataset.points, line: @line }
   @refits[at]
-}
-
-// Any children are drawn between the lines and the dots.
-pub view AuditChart(audit: Audit, left_out: Size?, on.move: Move, children: view() = view() {}) {
-  (frame, points, names) = (audit.dataset.frame, audit.dataset.points, audit.dataset.names)
-
-  <Chart frame={frame} label="The best line, refitted without each point">
-    <Refits audit={audit} left_out={left_out}/>
-    children()
-    <Dots frame={frame} points={audit.showing(left_out).kept}/>
-    view overlay() {
-      <PointHandles frame={frame} points={points} names={names} on.move={on.move(value)}/>
-      if left_out is some(at) {
-        <Tag frame={frame} spot={frame.spot(points[at])} text="Without {names[at]}"/>
-      }
-    }
-  </Chart>
-}
-
-// Draws every refit faintly. If a point is left out, its refit takes the main line's place.
-view Refits(audit: Audit, left_out: Size?) {
-  frame = audit.dataset.frame
-  shown = audit.showing(left_out)
-
-  <g class="fan best">
-    for at, refit in audit.refits key at {
-      stroke = frame.stroke(refit.line else continue)
-      <line x1="0" x2={width} y1={stroke.left} y2={stroke.right}/>
-    }
-  </g>
-  if shown.line is some(line) {
-    <Squares frame={frame} points={shown.kept} stroke={frame.stroke(line)} tone={:best}/>
-    <Trend stroke={frame.stroke(line)} tone={:best}/>
-  }
-  if left_out is some(at) {
-    if audit.line is some(line) { <Trend stroke={frame.stroke(line)} tone={:ghost}/> }
-    spot = frame.spot(audit.dataset.points[at])
-    <circle class="left-out yours" cx={spot.x} cy={spot.y} r="8"/>
-  }
-}
-
-pub view AuditVerdict(audit: Audit) {
-  if audit.line is some(line) {
-    <Verdict>
-      match audit.leaders[..] {
-        [] => "No one point matters. Leave out any of them, and the slope stays exactly as it is."
-        [at] => {
-          "The conclusion depends most on " <b class="yours">{audit.dataset.names[at]}</b>
-          ". Without it, {consequence(audit.dataset, line, audit.refits[at])}."
-        }
-        else => {
-          "The conclusion depends most, and equally, on "
-          <b class="yours">{listed(audit.leaders.map(at => audit.dataset.names[at]))}</b> "."
-        }
-      }
-    </Verdict>
-  } else {
-    <NoSlope frame={audit.dataset.frame} points={audit.dataset.points}/>
-  }
-}
-
-fn listed(names: [Text]) -> Text {
-  "{names[..names.size - 1].join(", ")} and {names[names.size - 1]}"
-}
-
-fn consequence(dataset: Dataset, line: Line, refit: Refit) -> Text {
-  without = refit.line
-    else return "the rest all have the same horizontal position. They have no run, so no slope can be fitted"
-
-  verb = if line.rise.sign() * without.rise.sign() < 0 { "reverses" } else { "moves" }
-  "the slope {verb} from {dataset.slope_of(line)} to {dataset.slope_of(without)}"
 }

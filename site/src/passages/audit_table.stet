@@ -18,6 +18,9 @@ const columns: List<data_table.Column> = [
 const total_loss = F64.max_value()
 
 fn rows_of(audit: Audit) -> List<Row> {
+  claim result.size == if audit.line is none { 0 } else { audit.dataset.points.size }
+  claim every at, row in result { row.at == at and row.name == audit.dataset.names[at] }
+
   line = audit.line else return []
   List.filled_by(audit.refits.size, at => {
     refit = audit.refits[at].line

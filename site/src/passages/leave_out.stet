@@ -2,7 +2,8 @@
 import ../chart/cloud { cloud }
 import ../dataset { Dataset }
 import ../story { flop, month_names, months, wide_frame }
-import ./audit { Audit, AuditChart, AuditVerdict }
+import ./audit { Audit }
+import ./audit_chart { AuditChart, AuditVerdict }
 import ./audit_table { AuditTable }
 import ./passage { Passage }
 

@@ -5,7 +5,8 @@ import ../dataset { Dataset }
 import ../paste/paste_dialog { PasteDialog }
 import ../quartet { Quartet }
 import ../rules/median_slopes { median_line }
-import ./audit { Audit, AuditChart, AuditVerdict }
+import ./audit { Audit }
+import ./audit_chart { AuditChart, AuditVerdict }
 import ./audit_table { AuditTable }
 import ./passage { Passage, Reading, Readings }
 
