@@ -41,3 +41,12 @@ pub fn push_left(tab: BrowserTab, handle: Str) {
     tab.press_in(handle, "shift+left")
   }
 }
+
+pub const cells_field = "Cells from a spreadsheet"
+
+pub fn plot(tab: BrowserTab, cells: Str) {
+  tab.click("Paste your own…")
+  tab.type(cells_field, "")
+  tab.paste(cells_field, cells)
+  tab.click("Plot them")
+}

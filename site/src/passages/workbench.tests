@@ -1,16 +1,7 @@
-import test_tabs { BrowserTab, css, open_tab, wait }
-import ./helpers { ends_of, handle_of, readings, verdict }
+import test_tabs { css, open_tab, wait }
+import ./helpers { cells_field, ends_of, handle_of, plot, readings, verdict }
 
 with test_tabs
-
-const field = "Cells from a spreadsheet"
-
-fn plot(tab: BrowserTab, cells: Str) {
-  tab.click("Paste your own…")
-  tab.type(field, "")
-  tab.paste(field, cells)
-  tab.click("Plot them")
-}
 
 test "Anscombe's four charts share a line, but not a verdict" {
   tab = open_tab("/")
@@ -50,7 +41,7 @@ test "a mistake keeps the dialog, the text and the chart" {
   tab.click("Cancel")
   expect tab.count(css("#workbench .dot")) == 11
   tab.click("Paste your own…")
-  expect tab.value(field) == "1, 2\n3, four"
+  expect tab.value(cells_field) == "1, 2\n3, four"
 }
 
 test "fewer points can be pasted during a glide, and while a later one is left out" {

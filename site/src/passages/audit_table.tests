@@ -1,0 +1,162 @@
+import test_tabs { BrowserTab, css, in_row, open_tab, wait }
+import ../story { month_names }
+import ./helpers { drag_to, handle_of, plot, readings }
+
+with test_tabs
+
+data Shop { name: Text, x: Int, y: Int }
+
+// Each has its own x, by which its dot is known. Neither their names nor their xs are in order.
+fn shops_of(count: Size) -> List<Shop> {
+  List.filled_by(count, i => Shop {
+    name: "Shop{100 + i * 37 % 101}",
+    x: i * 53 % 101,
+    y: i * i * 7 % 89,
+  })
+}
+
+fn plot_shops(tab: BrowserTab, shops: [Shop]) {
+  tab.resize(1280, 1000)
+  plot(tab, shops.map(shop => "{shop.name}\t{shop.x}\t{shop.y}").join("\n"))
+}
+
+// The textbook's formula in floats, which shares nothing with the page's.
+fn plain_slope(shops: [Shop]) -> F64 {
+  mean_x = F64(shops.sum(shop => shop.x)) / F64(shops.size)
+  shops.sum(shop => (F64(shop.x) - mean_x) * F64(shop.y))
+    / shops.sum(shop => (F64(shop.x) - mean_x) * (F64(shop.x) - mean_x))
+}
+
+fn slope_without(shop: Shop, shops: [Shop]) -> F64 {
+  plain_slope(shops.filter(other => other != shop))
+}
+
+fn change_without(shop: Shop, shops: [Shop]) -> F64 {
+  slope_without(shop, shops) - plain_slope(shops)
+}
+
+fn three_digits(number: F64) -> Text {
+  var places = 0
+  while number.abs() * F64(10.pow(places)) < 100.0 { places += 1 }
+  number.to_fixed(places).replace("-", "−")
+}
+
+fn row_text(shop: Shop, shops: [Shop]) -> Text {
+  change = change_without(shop, shops)
+  plus = if change > 0.0 { "+" } else { "" }
+  "{shop.name} {three_digits(slope_without(shop, shops))} {plus}{three_digits(change)}"
+}
+
+fn in_order_of(heading: Str, shops: [Shop]) -> List<Shop> {
+  match heading {
+    "Left out" => shops.sorted_by(shop => shop.name[..])
+    "Slope" => shops.sorted_by(shop => slope_without(shop, shops))
+    else => shops.sorted_by(shop => change_without(shop, shops).abs())
+  }
+}
+
+fn sort(tab: BrowserTab, heading: Str, passage: Str = "#workbench") {
+  tab.click(css("{passage} th button", text: heading))
+}
+
+fn drawn_rows(tab: BrowserTab, passage: Str = "#workbench") -> List<Text> {
+  tab.texts(css("{passage} tbody tr"))
+}
+
+// Presses the shop's row, and then presses it again to put the shop back.
+fn expect_row_leaves_out(tab: BrowserTab, shop: Shop, shops: [Shop]) {
+  at = shops.find(shop) else panic("the shop was plotted")
+  all_dots = dot_places(tab)
+  expect all_dots.size == shops.size
+
+  tab.click("Leave out {shop.name}")
+  expect dot_places(tab) == all_dots[..at] + all_dots[at + 1..]
+  expect tab.texts(css("#workbench .tag")) == ["Without {shop.name}"]
+  expect tab.texts(css("#workbench td [aria-pressed=true]")) == [shop.name]
+  expect readings(tab, "#workbench")[0] == three_digits(slope_without(shop, shops))
+  tab.click("Leave out {shop.name}")
+}
+
+fn dot_places(tab: BrowserTab) -> List<F64> {
+  tab.bounding_boxes(css("#workbench .dot")).map(box => box.x)
+}
+
+test "however it's sorted, each point has one row, which leaves out the point that it names" {
+  set_time_limit(3m)
+  heading = each("Left out", "Slope", "Change")
+  (tab, shops) = (open_tab("/"), shops_of(6))
+  plot_shops(tab, shops)
+  rising = in_order_of(heading, shops)
+  for order in [rising, rising.reversed()] {
+    sort(tab, heading)
+    expect order != shops
+    expect drawn_rows(tab) == order.map(shop => row_text(shop, shops))
+    for shop in order { expect_row_leaves_out(tab, shop, shops) }
+  }
+}
+
+test "scrolling a long table reaches each point's one row, whether or not it's sorted" {
+  set_time_limit(3m)
+  is_sorted = each(false, true)
+  (tab, shops) = (open_tab("/"), shops_of(100))
+  plot_shops(tab, shops)
+  if is_sorted { sort(tab, "Change") }
+  order = if is_sorted { in_order_of("Change", shops) } else { shops }
+  rows = order.map(shop => row_text(shop, shops))
+  expect drawn_rows(tab).size < rows.size
+
+  var reached = 0
+  while reached < rows.size {
+    drawn = drawn_rows(tab)
+    first = rows.find(drawn[0]) else panic("the first row is no point's")
+    expect first <= reached < first + drawn.size
+    expect drawn == rows[first..first + drawn.size]
+    reached = first + drawn.size
+    expect_row_leaves_out(tab, order[first + drawn.size / 2], shops)
+
+    // A row that has the focus stays drawn when it's scrolled away.
+    tab.focus("Paste your own…")
+    tab.scroll_by(css("#workbench .refits"), 0.0, 700.0)
+    wait(100ms)
+  }
+}
+
+test "fewer points all get their rows after a long table was sorted and scrolled to its end" {
+  set_time_limit(3m)
+  (tab, few) = (open_tab("/"), shops_of(6))
+  plot_shops(tab, shops_of(100))
+  sort(tab, "Slope")
+  tab.scroll_by(css("#workbench .refits"), 0.0, 5000.0)
+  wait(100ms)
+  plot_shops(tab, few)
+  wait(100ms)
+  expect drawn_rows(tab) == in_order_of("Slope", few).map(shop => row_text(shop, few))
+}
+
+test "points that share a name have a row each, and a lost slope sorts as the largest change" {
+  tab = open_tab("/")
+  plot(tab, "Leeds, 5, 9\nLeeds, 1, 1\nLeeds, 1, 2\nLeeds, 1, 6")
+  sort(tab, "Change")
+  expect drawn_rows(tab)
+    == ["Leeds 1.38 −0.125", "Leeds 1.25 −0.250", "Leeds 1.88 +0.375", "Leeds None Lost"]
+  tab.click(in_row("1.88", "Leave out Leeds"))
+  expect readings(tab, "#workbench")[0] == "1.88" and tab.count(css("#workbench .dot")) == 3
+
+  sort(tab, "Slope")
+  expect drawn_rows(tab)
+    == ["Leeds 1.25 −0.250", "Leeds 1.38 −0.125", "Leeds 1.88 +0.375", "Leeds None Lost"]
+  expect tab.texts(css("#workbench tr:has([aria-pressed=true])")) == ["Leeds 1.88 +0.375"]
+}
+
+test "a sorted table follows a dragged month, and the same month stays left out" {
+  set_time_limit(3m)
+  tab = open_tab("/")
+  sort(tab, "Change", passage: "#leave-out")
+  expect drawn_rows(tab, passage: "#leave-out").last() == "December $0.62 +$0.66"
+  tab.click("Leave out February")
+  drag_to(tab, handle_of("#leave-out", "December"), "#leave-out", 180.0, 315.0)
+  names = tab.texts(css("#leave-out td button"))
+  expect names.sorted() == month_names.sorted() and names.last() == "February"
+  expect tab.texts(css("#leave-out td [aria-pressed=true]")) == ["February"]
+  expect tab.texts(css("#leave-out .tag")) == ["Without February"]
+}
