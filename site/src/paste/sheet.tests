@@ -49,3 +49,169 @@ test "every row becomes its own point, inside a chart of a few ticks" (rows: Lis
 }
 
 test "no text makes the reader panic" (text: Text) { _ = refusal(text) }
+
+// The tests below draw a sheet's values and its style, write it out, and read it back.
+table Divider | text: Str {
+  tab         | "\t"
+  semicolon   | ";"
+  comma       | ","
+}
+
+table Unit | prefix: Str | suffix: Str {
+  bare     | ""          | ""
+  dollar   | "$"         | ""
+  pound    | "£ "        | ""
+  euro     | ""          | " €"
+  percent  | ""          | "%"
+}
+
+table Headings | across: Str  | up: Str {
+  words        | "Staff"      | "Profit"
+  quarters     | "Q1"         | "Q2"
+  years        | "2026 sales" | "2027 sales"
+  symbols      | "# of staff" | "%"
+  foreign      | "人数"       | "Прибыль"
+  wrapped      | "Ads, in $"  | "Sales\n(thousands)"
+}
+
+table Name | text: Str {
+  blank    | ""
+  town     | "Leeds"
+  accented | "Zürich 2"
+  listed   | "Smith, J."
+  quoting  | "12\" pizza"
+  date     | "2027-01-08"
+}
+
+table Mistake     | text: Str {
+  empty           | ""
+  word            | "four"
+  dash            | "-"
+  accounting_zero | "$ -"
+  error           | "#N/A"
+  decimal_comma   | "1,5"
+  exponent        | "1e3"
+  brackets        | "(12)"
+  weight          | "12 kg"
+  wide_digits     | "１２"
+}
+
+type NineDigits = Int where -999_999_999 <= it <= 999_999_999
+type UpToNine = Int where 0 <= it <= 9
+type UpToTwelve = Int where 0 <= it <= 12
+
+data Style { unit: Unit, has_commas: Bool, is_typeset: Bool, is_padded: Bool, keeps_zeros: Bool }
+data Figure { digits: NineDigits, style: Style }
+data DrawnRow { name: Name, x: Figure, y: Figure, follows_gap: Bool }
+type DrawnRows = List<DrawnRow> where 1 <= it.size <= 100
+data Layout { divider: Divider, headings: Headings?, has_names: Bool, is_from_windows: Bool }
+
+// Writes digits / 10^places.
+fn written(digits: Int, places: Size, style: Style) -> Text {
+  (whole, part) = (digits.abs() / 10.pow(places), digits.abs() % 10.pow(places))
+  var number = if style.has_commas { whole.with_commas() } else { "{whole}" }
+  shown = if style.keeps_zeros { places } else { places_needed(digits, places) }
+  if shown > 0 { number.add(".{part.zero_pad(places).first_bytes(shown)}") }
+
+  (minus, plus) = if style.is_typeset { ("−", "+") } else { ("-", "") }
+  cell = "{if digits < 0 { minus } else { plus }}{style.unit.prefix}{number}{style.unit.suffix}"
+  if style.is_padded { " {cell} " } else { cell }
+}
+
+fn places_needed(digits: Int, places: Size) -> Size {
+  if places > 0 and digits % 10 == 0 { places_needed(digits / 10, places - 1) } else { places }
+}
+
+fn Layout.row(self, name: Str, across: Str, up: Str) -> Text {
+  cells = [name, across, up].map(cell => {
+    needs_quotes = cell.contains(@divider.text) or cell.has('"') or cell.has('\n')
+    if needs_quotes { "\"{cell.replace("\"", "\"\"")}\"" } else { "{cell}" }
+  })
+
+  ending = if @is_from_windows { "\r\n" } else { "\n" }
+  "{cells[if @has_names { 0 } else { 1 }..].join(@divider.text)}{ending}"
+}
+
+fn Layout.top(self) -> Text {
+  @headings.map(pair => @row("Shop", pair.across, pair.up)) else ""
+}
+
+fn Layout.body(self, rows: [DrawnRow], x_places: Size, y_places: Size) -> Text {
+  var text = ""
+  for row in rows {
+    if row.follows_gap { text.add(@row("", "", "")) }
+    across = written(row.x.digits, x_places, row.x.style)
+    text.add(@row(row.name.text, across, written(row.y.digits, y_places, row.y.style)))
+  }
+
+  text
+}
+
+fn is_exactly(coordinate: Int, axis: Axis, digits: Int, places: Size) -> Bool {
+  i128(coordinate) * 10.pow(places) == i128(digits) * 10.pow(axis.places)
+}
+
+test "no row is dropped or rounded, however the sheet is written" (
+  layout: Layout,
+  rows: DrawnRows,
+  x_places: UpToNine,
+  y_places: UpToNine,
+) {
+  found = read_sheet(layout.top() + layout.body(rows, x_places, y_places))
+  (across, up) = (found.frame.across, found.frame.up)
+  expect across.label == (layout.headings?.across else "Across")
+  expect up.label == (layout.headings?.up else "Up")
+  expect found.points.size == rows.size and found.names.size == rows.size
+  for at, row in rows {
+    expect is_exactly(found.points[at].x, across, row.x.digits, x_places)
+    expect is_exactly(found.points[at].y, up, row.y.digits, y_places)
+    is_named = layout.has_names and row.name != :blank
+    expect found.names[at] == if is_named { "{row.name.text}" } else { "Point {at + 1}" }
+  }
+}
+
+test "a column is exact if it fits nine digits, and is refused if not" (
+  a: (i32, UpToTwelve),
+  b: (i32, UpToTwelve),
+  style: Style,
+) {
+  numbers = [a, b]
+  text = numbers.map(((digits, places)) => "1\t{written(digits, places, style)}").join("\n")
+  needed = max(places_needed(a.0, a.1), places_needed(b.0, b.1))
+  fits = needed <= 9
+    and numbers.all(
+      ((digits, places)) => i128(digits).abs() * 10.pow(needed)
+        < i128(1_000_000_000) * 10.pow(places)
+    )
+  if fits {
+    found = read_sheet(text)
+    expect is_exactly(found.points[0].y, found.frame.up, a.0, a.1)
+    expect is_exactly(found.points[1].y, found.frame.up, b.0, b.1)
+  } else {
+    expect refusal(text).contains("more than 9 digits")
+  }
+}
+
+test "headings and blank rows don't count toward the hundred" (layout: Layout, row: DrawnRow) {
+  expect read_sheet(layout.top() + layout.body(List.filled(100, row), 0, 9)).points.size == 100
+  expect refusal(layout.top() + layout.body(List.filled(101, row), 0, 9)).contains("101 rows")
+}
+
+test "a row with a mistake is refused wherever it is, and never skipped" (
+  layout: Layout,
+  rows: DrawnRows,
+  place: u8,
+  mistake: Mistake,
+  is_across: Bool,
+) {
+  at = Int(place) % rows.size
+  spoiled = if is_across {
+    layout.row("Hull", mistake.text, "7")
+  } else {
+    layout.row("Hull", "7", mistake.text)
+  }
+
+  text = layout.top() + layout.body(rows[..at], 0, 2) + spoiled + layout.body(rows[at + 1..], 0, 2)
+  reason = if mistake == :empty { "A cell is empty" } else { "“{mistake.text}” isn’t a number" }
+  expect refusal(text).starts_with(reason)
+}
