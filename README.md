@@ -59,8 +59,11 @@ and is tested with 100 rows of nine-digit numbers, which are the most that the p
   mean of the middle two. Its height is the median of those of the parallels through each point.
 - Pasted cells are two columns of numbers, with optional headings and a leading column of names.
   There may be 100 rows, and a number may have nine digits once it's given as many decimals as the
-  rest of its column. A period marks decimals, and a comma thousands. A first row of words is taken
-  for headings. Anything else is refused with a reason, and not rounded or skipped.
+  rest of its column. A period marks decimals, and a comma thousands. Blank rows are ignored.
+  Anything else is refused with a reason, and not rounded or skipped.
+- A first row of words is taken for headings, unless both look like values, as "$ -", "#N/A" and
+  "12 kg" do. So the headings "6 months" and "12 months" are refused together, though "2026 sales"
+  and "2027 sales" aren't. "R12" and "R30" can't be told from "Q1" and "Q2", and label the axes.
 
 ## The code
 

@@ -1,6 +1,7 @@
 // Turns cells that were copied from a spreadsheet into a dataset. No row is ever dropped or
 // rounded.
 import csv
+import unicode
 import ../chart/frame { Axis, Frame }
 import ../dataset { Dataset }
 import ../rules/line { Coordinate, Point }
@@ -35,7 +36,24 @@ pub fn read_sheet(text: Str) -> Dataset fails Unreadable {
   }
 }
 
-fn is_heading(entry: Entry) -> Bool { is_word(entry.across) and is_word(entry.up) }
+// One heading may look like a value, as "%" does. If both do, they're more likely a row of data.
+fn is_heading(entry: Entry) -> Bool {
+  is_word(entry.across)
+    and is_word(entry.up)
+    and not (looks_like_a_value(entry.across) and looks_like_a_value(entry.up))
+}
+
+// What a spreadsheet may have in place of a plain number, such as "$ -", "#DIV/0!" or "12 kg".
+fn looks_like_a_value(cell: Str) -> Bool {
+  is_error = cell.lower_ascii().ends_with("n/a")
+    or (cell.starts_with("#") and (cell.ends_with("!") or cell.ends_with("?")))
+  (amount, _) = unicode.split_suffix_where(cell, unicode.is_letter)
+  is_measure = read_number(amount) is not none and not is_year(amount)
+  is_error or is_measure or not cell.chars.any(unicode.is_letter)
+}
+
+// "2027 sales" is a heading.
+fn is_year(text: Str) -> Bool { text.trim().to_int() is some(1900..=2099) }
 
 // A mistyped number such as "1,5" or "1e3" isn't a word, or its row would be lost as a heading.
 fn is_word(cell: Str) -> Bool {

@@ -26,6 +26,11 @@ expect refusal("1,200, 30").contains("has three numbers")
 expect refusal("1\t2\n3\t").starts_with("A cell is empty")
 expect refusal("May\t\t\nJune\t1\t2").starts_with("A cell is empty")
 expect refusal("Q1, Q2\n3, 4") == ""
+expect refusal("1st test, 2nd test\n3, 4") == ""
+expect refusal("Baseline, 12 months\n3, 4") == ""
+expect refusal("12 kg, 30cm\n3, 4").starts_with("“12 kg” isn’t a number")
+expect refusal("May\t$ -\t$ -\nJune\t$1\t$2").starts_with("“$ -” isn’t a number")
+expect refusal("#DIV/0!\tn/a\n3\t4").starts_with("“#DIV/0!” isn’t a number")
 expect refusal("1, oops\n3, 4").starts_with("“oops” isn’t a number")
 expect refusal("1,5;2,5\n3;4").starts_with("“1,5” isn’t a number")
 expect refusal("1, 2\n\"3, 4").contains("quotation marks")
@@ -214,4 +219,15 @@ test "a row with a mistake is refused wherever it is, and never skipped" (
   text = layout.top() + layout.body(rows[..at], 0, 2) + spoiled + layout.body(rows[at + 1..], 0, 2)
   reason = if mistake == :empty { "A cell is empty" } else { "“{mistake.text}” isn’t a number" }
   expect refusal(text).starts_with(reason)
+}
+
+test "a first row of two mistakes is refused, and isn't lost as headings" (layout: Layout) {
+  wordless = Mistake.all.filter(mistake => mistake != :word)
+  for across in wordless {
+    for up in wordless {
+      is_blank_row = across == :empty and up == :empty and not layout.has_names
+      text = layout.row("Hull", across.text, up.text) + layout.row("York", "1", "2")
+      expect (refusal(text) == "") == is_blank_row
+    }
+  }
 }
