@@ -71,8 +71,21 @@ fn entries_of(text: Str) -> List<Entry> fails Unreadable {
     fail Unreadable { reason: "Line {e.line} can’t be read. Check its quotation marks." }
   }
 
+  if rows.any(row => row.any(cell => hides_a_row(cell, separator))) {
+    fail Unreadable {
+      reason: "Two quotation marks have a row of numbers between them. Take them out.",
+    }
+  }
+
   rows.retain(row => row.any(cell => not cell.is_blank()))
   rows.map(row => entry_of(row, rows[0].size, separator))
+}
+
+// Stray quotation marks, such as dittos, make one cell of all the rows between them.
+fn hides_a_row(cell: Str, separator: csv.Separator) -> Bool {
+  cell.has('\n')
+    and cell.lines()
+      .any(line => line.split(separator).list()[1..].any(part => read_number(part) is not none))
 }
 
 fn entry_of(row: [Text], width: Size, separator: csv.Separator) -> Entry fails Unreadable {

@@ -38,6 +38,12 @@ expect refusal("1, 0.000001\n2, 1000").starts_with("The column “Up” needs mo
 expect refusal("1, 2\n".repeat(100)) == ""
 expect refusal("1, 2\n".repeat(101)).starts_with("That’s 101 rows")
 
+test "two ditto marks don't swallow the row between them" {
+  expect refusal("Leeds\t0\t0\n\"\t1\t2\n\"\t3\t4\nYork\t5\t7").contains("quotation marks")
+  expect refusal("\"Leeds, 1, 2\nYork\", 3, 4").contains("quotation marks")
+  expect read_sheet("\"1 High St,\nLeeds\", 3, 4").names == ["1 High St,\nLeeds"]
+}
+
 test "every row becomes its own point, inside a chart of a few ticks" (rows: List<(i32, i16)>) {
   points = rows.map(((x, y)) => Point { x: Int(x) % 1_000_000_000, y: Int(y) })
   text = points.map(point => "{point.x}\t{point.y}").join("\n")
