@@ -4,7 +4,7 @@ import csv
 import unicode
 import ../chart/frame { Axis, Frame }
 import ../dataset { Dataset }
-import ../rules/line { Coordinate, Point }
+import ../rules/line { Coordinate, Point, max_points }
 import ./number { max_digits, read_number }
 
 // The median line weighs every pair at each move of a point, which gets slow with more than this.
@@ -15,6 +15,10 @@ pub data Unreadable { reason: Text }
 data Entry { name: Text, across: Text, up: Text }
 
 pub fn read_sheet(text: Str) -> Dataset fails Unreadable {
+  claim if succeeds {
+    1 <= result.points.size <= max_points and result.names.size == result.points.size
+  }
+
   var entries = entries_of(text)
   var headings = Entry { name: "", across: "Across", up: "Up" }
   if entries.first() is some(first) and is_heading(first) { headings = entries.remove(0) }

@@ -1,5 +1,5 @@
 // The line that a spreadsheet draws when it's asked for a trend line.
-import ./line { Line, Point, beats, scaled_error, scaled_miss }
+import ./line { Line, Point, beats, has_room, max_points, scaled_error, scaled_miss }
 
 part proofs/least_squares
 
@@ -15,11 +15,16 @@ pub fn best_line(points: [Point]) -> Line? {
     every other: Line { not beats(other, best, points) }
   }
 
+  claim if points.size <= max_points and result is some(best) { has_room(best) }
+
   count = i128(points.size)
   sum_x = points.sum(point => i128(point.x))
   sum_y = points.sum(point => i128(point.y))
   sum_xx = points.sum(point => i128(point.x) * point.x)
   sum_xy = points.sum(point => i128(point.x) * point.y)
+  prove sum_x == total_x(points) and sum_y == total_y(points)
+  prove sum_xx == total_xx(points) and sum_xy == total_xy(points)
+  proof products_have_room(points)
 
   run = count * sum_xx - sum_x * sum_x
   proof spread_is_zero_only_in_a_column(points)

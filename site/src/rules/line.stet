@@ -11,6 +11,16 @@ pub data Point { x: Coordinate, y: Coordinate }
 // The line y = (rise × x + base) / run. It can be as steep as you like, but not vertical.
 pub data Line { rise: i128, base: i128, run: i128 } where run > 0
 
+// The fits are proved not to overflow with up to this many points, wherever they are.
+pub const max_points = 100
+
+// Whether the line can be followed to any coordinate without overflowing an i128.
+pub spec fn has_room(line: Line) -> Bool {
+  -(1 << 90) <= line.rise <= 1 << 90
+    and line.run <= 1 << 90
+    and -(1 << 124) <= line.base <= 1 << 124
+}
+
 // How far the point is above the line, multiplied by the line's run to keep it whole.
 pub spec fn scaled_miss(line: Line, point: Point) -> Int {
   point.y * line.run - line.rise * point.x - line.base

@@ -1,7 +1,7 @@
 // The Theil–Sen line, in which every pair of points gets one vote on the slope.
 import ./fraction { order_has_no_gap }
 import ./least_squares { share_one_x }
-import ./line { Line, Point, scaled_miss }
+import ./line { Line, Point, has_room, scaled_miss }
 
 part proofs/median_slopes
 
@@ -88,6 +88,7 @@ pub fn median_line(points: [Point]) -> Line? {
   }
 
   claim if result is some(line) { halves(line, points) }
+  claim if result is some(line) { has_room(line) }
 
   pairs = pairs_by_slope(points)
   if pairs.is_empty() { return none }
@@ -101,10 +102,13 @@ pub fn median_line(points: [Point]) -> Line? {
 
 // Of the lines with this slope through each point, returns the median one.
 fn through_the_middle(points: [Point], rise: i128, run: i128) -> Line {
+  proved require -(1 << 70) <= rise <= 1 << 70 and 0 < run <= 1 << 70
   claim result.rise == 2 * rise and result.run == 2 * run
   claim halves(result, points)
+  claim has_room(result)
 
   bases = points.map(point => run * point.y - rise * point.x).sorted()
+  prove every base in bases { -(1 << 110) <= base <= 1 << 110 }
   (lower, upper) = middle_of(bases.size)
   line = Line { rise: 2 * rise, base: bases[lower] + bases[upper], run: 2 * run }
   proof at_most_half(bases, base => 2 * base > line.base)

@@ -94,3 +94,41 @@ proof fn column_cannot_turn(line: Line, x: Int, points: [Point]) {
 
   if points.size > 0 { column_cannot_turn(line, x, points[..points.size - 1]) }
 }
+
+// The rest shows that the formula doesn't overflow.
+spec fn fits_bits(n: Int, bits: Size) -> Bool { -(1 << bits) <= n <= 1 << bits }
+
+proof fn totals_are_limited(points: [Point]) {
+  spec reach = points.size * 10_000_000_000
+  claim -reach <= total_x(points) <= reach and -reach <= total_y(points) <= reach
+  claim 0 <= total_xx(points) <= reach * 10_000_000_000
+  claim -reach * 10_000_000_000 <= total_xy(points) <= reach * 10_000_000_000
+
+  if points.size > 0 { totals_are_limited(points[..points.size - 1]) }
+}
+
+proof fn product_is_limited(a: Int, most_a: Int, b: Int, most_b: Int) {
+  require -most_a <= a <= most_a and -most_b <= b <= most_b
+  claim -most_a * most_b <= a * b <= most_a * most_b
+}
+
+proof fn products_have_room(points: [Point]) {
+  claim if points.size <= max_points {
+    fits_bits(points.size * total_xx(points), 81)
+      and fits_bits(points.size * total_xy(points), 81)
+      and fits_bits(total_x(points) * total_x(points), 80)
+      and fits_bits(total_x(points) * total_y(points), 80)
+      and fits_bits(total_y(points) * total_xx(points), 114)
+      and fits_bits(total_x(points) * total_xy(points), 114)
+  }
+
+  if points.size <= max_points {
+    totals_are_limited(points)
+    product_is_limited(points.size, 1 << 7, total_xx(points), 1 << 74)
+    product_is_limited(points.size, 1 << 7, total_xy(points), 1 << 74)
+    product_is_limited(total_x(points), 1 << 40, total_x(points), 1 << 40)
+    product_is_limited(total_x(points), 1 << 40, total_y(points), 1 << 40)
+    product_is_limited(total_y(points), 1 << 40, total_xx(points), 1 << 74)
+    product_is_limited(total_x(points), 1 << 40, total_xy(points), 1 << 74)
+  }
+}
