@@ -50,3 +50,12 @@ pub fn plot(tab: BrowserTab, cells: Str) {
   tab.paste(cells_field, cells)
   tab.click("Plot them")
 }
+
+// Up to nine digits, as a whole number or as nine decimal places.
+pub fn cell_of(digits: Int, is_tiny: Bool) -> Text {
+  if is_tiny {
+    "{if digits < 0 { "-" } else { "" }}0.{digits.abs().zero_pad(9)}"
+  } else {
+    "{digits}"
+  }
+}

@@ -1,5 +1,5 @@
 import test_tabs { css, open_tab, wait }
-import ./helpers { cells_field, ends_of, handle_of, plot, readings, verdict }
+import ./helpers { cell_of, cells_field, drag_to, ends_of, handle_of, plot, readings, verdict }
 
 with test_tabs
 
@@ -73,6 +73,46 @@ test "the most rows, of the largest numbers, are fitted and can be moved" {
   expect readings(tab, "#workbench") == ["−1.000", "−329,968,980", "−1.000"]
   for _ in 0..5 { tab.press_in(handle_of("#workbench", "Point 1"), "shift+up") }
   expect verdict(tab, "#workbench").contains("depends most on Point 1.")
+}
+
+test "the most rows, with nine decimal places, can be dragged to all four corners" {
+  set_time_limit(3m)
+  is_x_tiny = each(true, false)
+  tab = open_tab("/")
+  rows = List.filled_by(100, i => {
+    (x, y) = (999_999_999 - i * 20_202_020, i * i * 204_060 - 999_999_999)
+    "{cell_of(x, is_x_tiny)}\t{cell_of(y, not is_x_tiny)}"
+  })
+
+  plot(tab, rows.join("\n"))
+
+  // Each is dragged a little past its corner, where it has to stop.
+  for i, (x, y) in [(620.0, -20.0), (620.0, 500.0), (-20.0, 500.0), (-20.0, -20.0)] {
+    drag_to(tab, handle_of("#workbench", "Point {100 - i}"), "#workbench", x, y)
+  }
+
+  (slope, height, median, without) = if is_x_tiny {
+    ("−740,040,310", "−338,868,407", "−939,390,219", "−857,879,335")
+  } else {
+    ("−0.000000000740", "−0.339", "−0.000000000939", "−0.000000000858")
+  }
+
+  expect readings(tab, "#workbench") == [slope, height, median]
+  expect verdict(tab, "#workbench")
+    .ends_with("Point 100. Without it, the slope moves from {slope} to {without}.")
+}
+
+test "the steepest and the flattest slopes are shown in full, even on a phone" {
+  tab = open_tab("/")
+  tab.resize(340, 700)
+  plot(tab, "0.999999998, -999999999\n0.999999999, 999999999\n0.999999999, 999999999")
+  expect readings(tab, "#workbench")
+    == ["1,999,999,998,000,000,000", "−1,999,999,995,000,000,003", "1,999,999,998,000,000,000"]
+  expect not tab.overflows_horizontally(css("html"))
+
+  plot(tab, "-999999999, 0\n999999999, 0.000000001\n999999999, 0")
+  expect readings(tab, "#workbench")[0] == "0.000000000000000000250"
+  expect not tab.overflows_horizontally(css("html"))
 }
 
 test "long names and numbers still fit a phone" {
