@@ -15,10 +15,6 @@ pub spec fn is_less(a: Fraction, b: Fraction) -> Bool {
 pub proof fn order_has_no_gap(a: Int, p: Int, b: Int, q: Int, c: Int, r: Int) {
   require p > 0 and q > 0 and r > 0
   claim if a * r < c * p { a * q < b * p or b * r < c * q }
-
-  scaling_keeps_order(a * r, c * p, q)
-  scaling_keeps_order(a * q, b * p, r)
-  scaling_keeps_order(b * r, c * q, p)
 }
 
 pub fn Fraction.new(take numerator: Integer, take denominator: Integer) -> Fraction {
@@ -73,10 +69,6 @@ pub fn Fraction.rounded(self, places: Size) -> Integer {
   claim -@bottom() < 2 * (if @top() < 0 { -error } else { error }) <= @bottom()
 
   scaled = @numerator.mul(Integer.from_int(10).pow(places))
-  prove scaled.value() == @top() * big.power(10, places)
-  prove big.power(10, places) > 0
-  prove (scaled.value() < 0) == (@top() < 0)
-  prove not @denominator.negative and @denominator.magnitude.value() == @bottom()
   scaled.div_rounded(@denominator, :half_up) else panic("a denominator isn't zero")
 }
 
@@ -88,8 +80,6 @@ pub proof fn rounding_keeps_order(a: Fraction, b: Fraction, places: Size) {
   scale = big.power(10, places)
   scaling_keeps_order(2 * a.top() * scale, (2 * m + 1) * a.bottom(), b.bottom())
   scaling_keeps_order((2 * n - 1) * b.bottom(), 2 * b.top() * scale, a.bottom())
-  scaling_keeps_order(m, n, a.bottom() * b.bottom())
-  scaling_keeps_order(a.top() * b.bottom(), b.top() * a.bottom(), scale)
 }
 
 // Writes the number with this many decimal places.

@@ -22,8 +22,6 @@ pub fn best_line(points: [Point]) -> Line? {
   sum_y = points.sum(point => i128(point.y))
   sum_xx = points.sum(point => i128(point.x) * point.x)
   sum_xy = points.sum(point => i128(point.x) * point.y)
-  prove sum_x == total_x(points) and sum_y == total_y(points)
-  prove sum_xx == total_xx(points) and sum_xy == total_xy(points)
   proof products_have_room(points)
 
   run = count * sum_xx - sum_x * sum_x

@@ -1,36 +1,48 @@
-// How many points the fits have room for. The page never calls the functions here. They make the
-// same calls as it does, so that those can be proved not to overflow.
-import ./influence { leave_each_out, most_influential }
+// The page never calls the functions here. They make the same calls as it does, on no more points
+// than it takes, so that those calls can be proved not to overflow.
+import ./fraction { Fraction }
+import ./influence { Refit, leave_each_out, most_influential }
 import ./least_squares { best_line }
-import ./line { Coordinate, Point, max_points }
+import ./line { Coordinate, Line, Point, has_room, max_points }
 import ./median_slopes { median_line }
 
-pub fn fit_by_squares(points: [Point], x: Coordinate) {
-  require points.size <= max_points
+// Each of the fits below gives a line that meets this `require`.
+pub fn follow(line: Line, x: Coordinate) -> Fraction {
+  proved require has_room(line)
   claim never panics
 
-  _ = best_line(points)?.height_at(x)
+  line.height_at(x)
 }
 
-pub fn fit_by_medians(points: [Point], x: Coordinate) {
+pub fn fit_by_squares(points: [Point]) -> Line? {
   require points.size <= max_points
   claim never panics
+  claim if result is some(line) { has_room(line) }
 
-  _ = median_line(points)?.height_at(x)
+  best_line(points)
 }
 
-pub fn refit_each(points: [Point], x: Coordinate) {
+pub fn fit_by_medians(points: [Point]) -> Line? {
   require points.size <= max_points
   claim never panics
+  claim if result is some(line) { has_room(line) }
 
-  for refit in leave_each_out(points) { _ = refit.line?.height_at(x) }
+  median_line(points)
+}
+
+pub fn refit_each(points: [Point]) -> List<Refit> {
+  require points.size <= max_points
+  claim never panics
+  claim every refit in result {
+    if refit.line is some(line) { has_room(line) }
+  }
+
+  leave_each_out(points)
 }
 
 // The exception is for the multiplying of big integers, which recurses on very long ones.
-pub fn rank_the_refits(points: [Point]) {
-  require points.size <= max_points
+pub fn rank_the_refits(line: Line, refits: [Refit]) -> List<Size> {
   claim never panics except ["deep recursion"]
 
-  best = best_line(points) else return
-  _ = most_influential(best, leave_each_out(points))
+  most_influential(line, refits)
 }

@@ -34,6 +34,7 @@ pub fn pairs_by_slope(points: [Point]) -> List<Pair> {
 
   var pairs = List<Pair>()
   for at, point in points {
+    // The points so far have all their votes, since each is paired with those before it.
     invariant every pair: Pair {
       pairs.count_of(pair) == points[..at].count_of(pair.left) * points[..at].count_of(pair.right)
     }
@@ -41,7 +42,6 @@ pub fn pairs_by_slope(points: [Point]) -> List<Pair> {
     pairs.append(pairs_with(point, points[..at]))
   }
 
-  proof slopes_are_ordered(pairs)
   pairs.sort_with((a, b) => a.rise() * b.run() < b.rise() * a.run())
   pairs
 }
@@ -57,9 +57,7 @@ fn pairs_with(point: Point, others: [Point]) -> List<Pair> {
   claim every pair: Pair { result.count_of(pair) == partners(pair, point, others) }
 
   var pairs = List<Pair>()
-  for at, other in others {
-    invariant every pair: Pair { pairs.count_of(pair) == partners(pair, point, others[..at]) }
-
+  for other in others {
     if other.x < point.x { pairs.push(Pair { left: other, right: point }) }
     if other.x > point.x { pairs.push(Pair { left: point, right: other }) }
   }
@@ -95,7 +93,6 @@ pub fn median_line(points: [Point]) -> Line? {
   (lower, upper) = middle_of(pairs.size)
   (a, b) = (pairs[lower], pairs[upper])
   line = through_the_middle(points, a.rise() * b.run() + b.rise() * a.run(), 2 * a.run() * b.run())
-  proof mean_is_between(a, b, line)
   proof middle_splits_the_votes(pairs, line)
   line
 }

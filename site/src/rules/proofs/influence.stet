@@ -53,6 +53,5 @@ proof fn any_change_has_a_leader(line: Line, refits: [Refit]) {
   if refits.first_where(refit => not keeps_slope(line, refit.line)) is some(changed) {
     nothing_outweighs_the_largest(line, refits)
     prove changes_more(line, changed.line, line)
-    changes_are_ordered(line, changed.line, refits[largest_change(line, refits)].line, line)
   }
 }

@@ -126,9 +126,6 @@ proof fn products_have_room(points: [Point]) {
     totals_are_limited(points)
     product_is_limited(points.size, 1 << 7, total_xx(points), 1 << 74)
     product_is_limited(points.size, 1 << 7, total_xy(points), 1 << 74)
-    product_is_limited(total_x(points), 1 << 40, total_x(points), 1 << 40)
     product_is_limited(total_x(points), 1 << 40, total_y(points), 1 << 40)
-    product_is_limited(total_y(points), 1 << 40, total_xx(points), 1 << 74)
-    product_is_limited(total_x(points), 1 << 40, total_xy(points), 1 << 74)
   }
 }
