@@ -29,28 +29,45 @@ Points are whole numbers of an axis's smallest step, and fits are exact fraction
 on a tolerance. These are proved for any points:
 
 - **No line beats the revealed line** on total squared error, and the total that's worked out for a
-  line is exactly the sum of its squared misses.
+  line is exactly the sum of its squared misses, in the chart's units. The reader's total is never
+  below the revealed one, even once both are rounded to two places.
 - **Each influence test leaves out exactly one point and keeps all the others,** even a twin of that
   point. There's one test for each point, and its line is the best line of those that were kept.
+  That holds for the points and the line that are picked for the chart, whichever point is left out.
+  The table is given one row for each point, with that point's name and position in the data.
 - **There's no slope when every point has the same horizontal position, and only then.** That holds
   for the median line too. The reason that the page gives is also proved: through a column's
   average, a line of any slope is unbeaten.
 - **The points that matter most are exactly those whose absence changes the slope most.** Losing the
-  slope counts as the largest change. Points that tie are all named, and none is if nothing changes.
-- Lifting the hand-drawn line never turns it.
+  slope counts as the largest change. Points that tie are all named, each once, and none is named
+  exactly when nothing changes.
+- **Each two points that have a slope get exactly one vote** on the median line, and the votes are
+  in order. At most half of them are for a greater slope than the line's, and at most half for a
+  lesser. At most half the points are above it, and at most half below.
+- The hand-drawn line passes through both its handles, and lifting it never turns it.
+- An exact figure is rounded to its nearest last digit, with a half going away from zero.
 
-The proofs are about calls that return. That the arithmetic doesn't overflow is checked as it runs,
-and is tested with 100 rows of nine-digit numbers, which are the most that the page takes.
+Those proofs are about calls that return. It's also proved that **a pasted sheet has at most 100
+points, and that so many can't overflow the fits,** wherever they're dragged. That covers both kinds
+of line, every refit, their heights anywhere in a chart, and the ranking of the refits, though not
+that the ranking's big integers have enough stack.
 
 ## What's only tested
 
-- That the page hands the right points to those rules, and shows their answers: its figures, lines,
-  squares, table and sentences, including the explanation of a column. The tests compare them with
-  answers that were worked out separately.
-- Rounding for display. All 25,921 lines that a hand can draw are tried, and none shows a smaller
-  total than the revealed line.
-- That the median line's slope and height really are medians.
-- The map's rings, reading pasted cells, dragging, touch, keys, and fitting on a phone.
+- That the views hand the right points to those rules, and show their answers: their figures, lines,
+  squares and sentences, including the explanation of a column. The tests compare them with answers
+  that were worked out separately.
+- The table as it's drawn. It's sorted both ways by each column, and scrolled through 100 rows. Each
+  point has to have one row, with its own figures, and a pressed row has to remove that point's dot.
+- Writing rounded digits as text, and putting a slope or a height in the axes' units. All 25,921
+  lines that a hand can draw are tried, and none shows a smaller total than the revealed line.
+- That the median line takes the mean of the middle two, and not some other value between them.
+- That no pasted row is dropped or rounded. Generated sheets are read back with each separator, and
+  with headings, names, units, thousands and up to nine decimals. One with a mistake is refused.
+- The map's rings, dragging, touch, keys, and fitting on a phone.
+
+All other arithmetic, such as a chart's axes and a line's total, is checked for overflow as it runs.
+The tests show 100 rows of nine digits, whole or as decimals, and drag them to the chart's corners.
 
 ## Choices that the brief left open
 
@@ -64,6 +81,8 @@ and is tested with 100 rows of nine-digit numbers, which are the most that the p
 - A first row of words is taken for headings, unless both look like values, as "$ -", "#N/A" and
   "12 kg" do. So the headings "6 months" and "12 months" are refused together, though "2026 sales"
   and "2027 sales" aren't. "R12" and "R30" can't be told from "Q1" and "Q2", and label the axes.
+- A quoted cell may have several lines, but is refused if it seems to hold a row of numbers, as it
+  does between two ditto marks.
 
 ## The code
 
