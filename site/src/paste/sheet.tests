@@ -44,6 +44,11 @@ test "two ditto marks don't swallow the row between them" {
   expect read_sheet("\"1 High St,\nLeeds\", 3, 4").names == ["1 High St,\nLeeds"]
 }
 
+test "dittos in place of numbers don't lose a row or make up a point" {
+  text = each("1\t5\n2\t\"\n3\t\"\n4\t7", "1\t5\n\"\t\"\n4\t7")
+  expect refusal(text).contains("quotation marks")
+}
+
 test "every row becomes its own point, inside a chart of a few ticks" (rows: List<(i32, i16)>) {
   points = rows.map(((x, y)) => Point { x: Int(x) % 1_000_000_000, y: Int(y) })
   text = points.map(point => "{point.x}\t{point.y}").join("\n")
