@@ -242,3 +242,20 @@ test "a first row of two mistakes is refused, and isn't lost as headings" (layou
     }
   }
 }
+
+test "wherever dittos are typed, a sheet is refused or keeps all its rows" (layout: Layout) {
+  rows = [["Leeds", "1", "5"], ["York", "2", "6"], ["Hull", "3", "7"]]
+
+  // Each bit of `dittos` stands for a cell. A "^" holds its place, so that the mark isn't quoted.
+  for dittos in 0..512 {
+    var text = layout.top()
+    for at, row in rows {
+      cells = List.filled_by(3, i => if (dittos >> (3 * at + i)) % 2 == 1 { "^" } else { row[i] })
+      text.add(layout.row(cells[0], cells[1], cells[2]).replace("^", "\""))
+    }
+
+    if dittos == 0 or refusal(text) == "" {
+      expect (text, read_sheet(text).points.size) == (text, rows.size)
+    }
+  }
+}
