@@ -75,6 +75,12 @@ fn entries_of(text: Str) -> List<Entry> fails Unreadable {
     fail Unreadable { reason: "Line {e.line} can’t be read. Check its quotation marks." }
   }
 
+  if rows.any(row => row.any(cell => is_between_dittos(cell, separator))) {
+    fail Unreadable {
+      reason: "Some quotation marks seem to be dittos. Write out the cells that they stand for.",
+    }
+  }
+
   if rows.any(row => row.any(cell => hides_a_row(cell, separator))) {
     fail Unreadable {
       reason: "Two quotation marks have a row of numbers between them. Take them out.",
@@ -85,7 +91,13 @@ fn entries_of(text: Str) -> List<Entry> fails Unreadable {
   rows.map(row => entry_of(row, rows[0].size, separator))
 }
 
-// Stray quotation marks, such as dittos, make one cell of all the rows between them.
+// Two dittos read as the quotation marks round one cell, which has a break at each end.
+fn is_between_dittos(cell: Str, separator: csv.Separator) -> Bool {
+  marks = cell.bytes.filter(byte => byte != ' ')
+  [marks.first(), marks.last()].all(end => end == separator or end == '\r' or end == '\n')
+}
+
+// Stray quotation marks make one cell of all the rows between them.
 fn hides_a_row(cell: Str, separator: csv.Separator) -> Bool {
   cell.has('\n')
     and cell.lines()
