@@ -49,6 +49,11 @@ test "dittos in place of numbers don't lose a row or make up a point" {
   expect refusal(text).contains("quotation marks")
 }
 
+test "a first row that could be a point or headings isn't guessed at" {
+  top = each("Hull\tR12\tR30", "Hull\tUS$12\t30 km/h", "Hull\t2000 kg\t30 cm", "Shop\t2026\t2027")
+  expect read_sheet("{top}\nLeeds\t12\t15\nYork\t14\t11") fails _
+}
+
 test "every row becomes its own point, inside a chart of a few ticks" (rows: List<(i32, i16)>) {
   points = rows.map(((x, y)) => Point { x: Int(x) % 1_000_000_000, y: Int(y) })
   text = points.map(point => "{point.x}\t{point.y}").join("\n")
