@@ -19,6 +19,13 @@ pub fn read_sheet(text: Str) -> Dataset fails Unreadable {
     1 <= result.points.size <= max_points and result.names.size == result.points.size
   }
 
+  // Only the first row can fail to be a point, and not if it has digits in both columns.
+  claim if succeeds {
+    rows = entries_of(text)
+    may_be_a_point = has_digit(rows[0].across) and has_digit(rows[0].up)
+    result.points.size == rows.size or (result.points.size == rows.size - 1 and not may_be_a_point)
+  }
+
   var entries = entries_of(text)
   var headings = Entry { name: "", across: "Across", up: "Up" }
   if entries.first() is some(first) and is_heading(first) { headings = entries.remove(0) }
@@ -66,6 +73,8 @@ fn is_word(cell: Str) -> Bool {
     or cell.bytes.count(is_letter) >= 2
     or not cell.bytes.any(byte => byte.is_digit())
 }
+
+fn has_digit(cell: Str) -> Bool { cell.chars.any(unicode.is_digit) }
 
 fn is_letter(byte: u8) -> Bool { byte is 'a'..='z' | 'A'..='Z' }
 

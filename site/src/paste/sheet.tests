@@ -264,3 +264,14 @@ test "wherever dittos are typed, a sheet is refused or keeps all its rows" (layo
     }
   }
 }
+
+type Year = Int where 1900 <= it <= 2099
+
+test "two years at the top of a sheet are never taken for a point unasked" (
+  layout: Layout,
+  rows: DrawnRows,
+  years: (Year, Year),
+) {
+  text = layout.row("Shop", "{years.0}", "{years.1}") + layout.body(rows, 0, 2)
+  expect read_sheet(text) fails _
+}
