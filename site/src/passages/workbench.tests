@@ -44,6 +44,24 @@ test "a mistake keeps the dialog, the text and the chart" {
   expect tab.value(cells_field) == "1, 2\n3, four"
 }
 
+test "the reader is asked about a doubtful first row, each time, and is believed" {
+  tab = open_tab("/")
+  cells = "Shop\t2026\t2027\nLeeds\t12\t15\nYork\t14\t11"
+  for (answer, slope, count) in [("They’re headings", "−2.00", 2), ("They’re a point", "1.00", 3)] {
+    plot(tab, cells)
+    expect tab.texts(css("dialog .alert"))
+      == ["Are “2026” and “2027” headings, or your first point?"]
+    wait(1s)
+    tab.click(answer)
+    expect readings(tab, "#workbench")[0] == slope and tab.count(css("#workbench .dot")) == count
+  }
+
+  plot(tab, "R12\tR30\n1\t2")
+  wait(1s)
+  tab.click("They’re a point")
+  expect tab.has_text(css("dialog .alert"), "“R12” isn’t a number")
+}
+
 test "fewer points can be pasted during a glide, and while a later one is left out" {
   tab = open_tab("/")
   tab.click("A curve")

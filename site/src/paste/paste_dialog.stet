@@ -1,17 +1,23 @@
 // The dialog in which the reader pastes their own numbers.
 import widgets/dialog { Dialog }
 import ../dataset { Dataset }
-import ./sheet { max_rows, read_sheet }
+import ./sheet { FirstRow, Unreadable, Unsure, max_rows, read_sheet }
 
 // This outlasts the dialog, so that the numbers are still there to correct.
 var pasted = ""
 
-pub view PasteDialog(on.plot: Dataset, on.close) {
-  var problem: Text? = none
+type Problem = refused(Text) | asking(Text)
 
-  fn plot() {
-    found = read_sheet(@pasted) catch e {
-      @problem = e.reason
+pub view PasteDialog(on.plot: Dataset, on.close) {
+  var problem: Problem? = none
+
+  fn plot(answer: FirstRow? = none) {
+    found = read_sheet(@pasted, answer) catch e {
+      @problem = match e {
+        Unreadable(refusal) => :refused(refusal.reason)
+        Unsure(doubt) => :asking(doubt.question)
+      }
+
       return
     }
 
@@ -20,7 +26,7 @@ pub view PasteDialog(on.plot: Dataset, on.close) {
   }
 
   <Dialog aria-label="Your own numbers" on.close={on.close()}>
-    <form on.submit={plot()}>
+    <form tabindex="-1" on.submit={plot()}>
       <h2>"Your own numbers"</h2>
       <label>
         "Cells from a spreadsheet"
@@ -36,7 +42,14 @@ pub view PasteDialog(on.plot: Dataset, on.close) {
         "The first column of numbers goes across, and the second goes up. A row of headings and a "
         "leading column of names are welcome. Up to {max_rows} rows, which never leave this page."
       </p>
-      if @problem is some(problem) { <p class="alert danger" role="alert">{problem}</p> }
+      if @problem is some(:refused(reason)) { <p class="alert danger" role="alert">{reason}</p> }
+      if @problem is some(:asking(question)) {
+        <p class="alert" role="alert">{question}</p>
+        <div class="row">
+          <button type="button" on.click={plot(:headings)}>"They’re headings"</button>
+          <button type="button" on.click={plot(:point)}>"They’re a point"</button>
+        </div>
+      }
       <footer>
         <button type="button" on.click={on.close()}>"Cancel"</button>
         <button class="primary">"Plot them"</button>

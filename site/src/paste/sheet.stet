@@ -12,23 +12,30 @@ pub const max_rows = 100
 
 pub data Unreadable { reason: Text }
 
+// What the reader says that the first row is, once they've been asked.
+pub type FirstRow = headings | point
+
+// The first row could be either, and a wrong guess would change the line.
+pub data Unsure { question: Text }
+
 data Entry { name: Text, across: Text, up: Text }
 
-pub fn read_sheet(text: Str) -> Dataset fails Unreadable {
+pub fn read_sheet(text: Str, answer: FirstRow? = none) -> Dataset fails Unreadable | Unsure {
   claim if succeeds {
     1 <= result.points.size <= max_points and result.names.size == result.points.size
   }
 
-  // Only the first row can fail to be a point, and not if it has digits in both columns.
+  // Only the first row can fail to be a point. If it has digits in both columns, that takes the
+  // reader's word.
   claim if succeeds {
     rows = entries_of(text)
-    may_be_a_point = has_digit(rows[0].across) and has_digit(rows[0].up)
+    may_be_a_point = has_digit(rows[0].across) and has_digit(rows[0].up) and answer != :headings
     result.points.size == rows.size or (result.points.size == rows.size - 1 and not may_be_a_point)
   }
 
   var entries = entries_of(text)
   var headings = Entry { name: "", across: "Across", up: "Up" }
-  if entries.first() is some(first) and is_heading(first) { headings = entries.remove(0) }
+  if entries.first() is some(first) and is_heading(first, answer) { headings = entries.remove(0) }
   if entries.is_empty() { fail Unreadable { reason: "There are no numbers here yet." } }
   if entries.size > max_rows {
     fail Unreadable { reason: "That’s {entries.size} rows, and the chart takes up to {max_rows}." }
@@ -47,24 +54,29 @@ pub fn read_sheet(text: Str) -> Dataset fails Unreadable {
   }
 }
 
-// One heading may look like a value, as "%" does. If both do, they're more likely a row of data.
-fn is_heading(entry: Entry) -> Bool {
-  is_word(entry.across)
-    and is_word(entry.up)
-    and not (looks_like_a_value(entry.across) and looks_like_a_value(entry.up))
+fn is_heading(entry: Entry, answer: FirstRow?) -> Bool fails Unsure {
+  are_words = is_word(entry.across) and is_word(entry.up)
+  are_years = is_year(entry.across) and is_year(entry.up)
+
+  // One heading may look like a value, as "%" does. If both do, they may be a row of data.
+  are_values = looks_like_a_value(entry.across) and looks_like_a_value(entry.up)
+  if not (are_years or (are_words and are_values)) { return are_words }
+
+  given = answer else fail Unsure {
+    question: "Are “{entry.across}” and “{entry.up}” headings, or your first point?",
+  }
+
+  given == :headings
 }
 
 // What a spreadsheet may have in place of a plain number, such as "$ -", "#DIV/0!" or "12 kg".
 fn looks_like_a_value(cell: Str) -> Bool {
   is_error = cell.lower_ascii().ends_with("n/a")
     or (cell.starts_with("#") and (cell.ends_with("!") or cell.ends_with("?")))
-  (amount, _) = unicode.split_suffix_where(cell, unicode.is_letter)
-  is_measure = read_number(amount) is not none and not is_year(amount)
-  is_error or is_measure or not cell.chars.any(unicode.is_letter)
+  is_error or has_digit(cell) or not cell.chars.any(unicode.is_letter)
 }
 
-// "2027 sales" is a heading.
-fn is_year(text: Str) -> Bool { text.trim().to_int() is some(1900..=2099) }
+fn is_year(text: Str) -> Bool { text.to_int() is some(1900..=2099) }
 
 // A mistyped number such as "1,5" or "1e3" isn't a word, or its row would be lost as a heading.
 fn is_word(cell: Str) -> Bool {

@@ -1,7 +1,7 @@
 import ../rules/helpers { points_at }
 
-fn refusal(text: Str) -> Text {
-  _ = read_sheet(text) catch e { return e.reason }
+fn refusal(text: Str, answer: FirstRow? = :point) -> Text {
+  _ = read_sheet(text, answer) catch Unreadable(e) { return e.reason }
   ""
 }
 
@@ -25,9 +25,10 @@ expect refusal("1, 2\n3, 4,000").starts_with("“3 | 4 | 000” doesn’t fit")
 expect refusal("1,200, 30").contains("has three numbers")
 expect refusal("1\t2\n3\t").starts_with("A cell is empty")
 expect refusal("May\t\t\nJune\t1\t2").starts_with("A cell is empty")
-expect refusal("Q1, Q2\n3, 4") == ""
-expect refusal("1st test, 2nd test\n3, 4") == ""
-expect refusal("Baseline, 12 months\n3, 4") == ""
+expect refusal("Q1, Q2\n3, 4", :headings) == ""
+expect refusal("1st test, 2nd test\n3, 4", :headings) == ""
+expect refusal("6 months, 12 months\n3, 4", :headings) == ""
+expect refusal("Baseline, 12 months\n3, 4", none) == ""
 expect refusal("12 kg, 30cm\n3, 4").starts_with("“12 kg” isn’t a number")
 expect refusal("May\t$ -\t$ -\nJune\t$1\t$2").starts_with("“$ -” isn’t a number")
 expect refusal("#DIV/0!\tn/a\n3\t4").starts_with("“#DIV/0!” isn’t a number")
@@ -51,7 +52,7 @@ test "dittos in place of numbers don't lose a row or make up a point" {
 
 test "a first row that could be a point or headings isn't guessed at" {
   top = each("Hull\tR12\tR30", "Hull\tUS$12\t30 km/h", "Hull\t2000 kg\t30 cm", "Shop\t2026\t2027")
-  expect read_sheet("{top}\nLeeds\t12\t15\nYork\t14\t11") fails _
+  expect read_sheet("{top}\nLeeds\t12\t15\nYork\t14\t11") fails Unsure { .. }
 }
 
 test "every row becomes its own point, inside a chart of a few ticks" (rows: List<(i32, i16)>) {
@@ -62,7 +63,7 @@ test "every row becomes its own point, inside a chart of a few ticks" (rows: Lis
     return
   }
 
-  found = read_sheet(text)
+  found = read_sheet(text, :point)
   (across, up) = (found.frame.across, found.frame.up)
   expect found.points == points
   expect points.all(point => across.low < point.x < across.high and up.low < point.y < up.high)
@@ -157,6 +158,15 @@ fn Layout.top(self) -> Text {
   @headings.map(pair => @row("Shop", pair.across, pair.up)) else ""
 }
 
+// What the reader says if they're asked. Headings that are plainly words mustn't need an answer.
+fn Layout.answer(self) -> FirstRow? {
+  match @headings {
+    none => :point
+    some(:quarters | :years) => :headings
+    else => none
+  }
+}
+
 fn Layout.body(self, rows: [DrawnRow], x_places: Size, y_places: Size) -> Text {
   var text = ""
   for row in rows {
@@ -178,7 +188,7 @@ test "no row is dropped or rounded, however the sheet is written" (
   x_places: UpToNine,
   y_places: UpToNine,
 ) {
-  found = read_sheet(layout.top() + layout.body(rows, x_places, y_places))
+  found = read_sheet(layout.top() + layout.body(rows, x_places, y_places), layout.answer())
   (across, up) = (found.frame.across, found.frame.up)
   expect across.label == (layout.headings?.across else "Across")
   expect up.label == (layout.headings?.up else "Up")
@@ -214,8 +224,9 @@ test "a column is exact if it fits nine digits, and is refused if not" (
 }
 
 test "headings and blank rows don't count toward the hundred" (layout: Layout, row: DrawnRow) {
-  expect read_sheet(layout.top() + layout.body(List.filled(100, row), 0, 9)).points.size == 100
-  expect refusal(layout.top() + layout.body(List.filled(101, row), 0, 9)).contains("101 rows")
+  full = layout.top() + layout.body(List.filled(100, row), 0, 9)
+  expect read_sheet(full, layout.answer()).points.size == 100
+  expect refusal(full + layout.body([row], 0, 9), layout.answer()).contains("101 rows")
 }
 
 test "a row with a mistake is refused wherever it is, and never skipped" (
@@ -234,7 +245,7 @@ test "a row with a mistake is refused wherever it is, and never skipped" (
 
   text = layout.top() + layout.body(rows[..at], 0, 2) + spoiled + layout.body(rows[at + 1..], 0, 2)
   reason = if mistake == :empty { "A cell is empty" } else { "“{mistake.text}” isn’t a number" }
-  expect refusal(text).starts_with(reason)
+  expect refusal(text, layout.answer()).starts_with(reason)
 }
 
 test "a first row of two mistakes is refused, and isn't lost as headings" (layout: Layout) {
@@ -244,6 +255,7 @@ test "a first row of two mistakes is refused, and isn't lost as headings" (layou
       is_blank_row = across == :empty and up == :empty and not layout.has_names
       text = layout.row("Hull", across.text, up.text) + layout.row("York", "1", "2")
       expect (refusal(text) == "") == is_blank_row
+      if not is_blank_row { expect read_sheet(text) fails _ }
     }
   }
 }
@@ -259,8 +271,8 @@ test "wherever dittos are typed, a sheet is refused or keeps all its rows" (layo
       text.add(layout.row(cells[0], cells[1], cells[2]).replace("^", "\""))
     }
 
-    if dittos == 0 or refusal(text) == "" {
-      expect (text, read_sheet(text).points.size) == (text, rows.size)
+    if dittos == 0 or refusal(text, layout.answer()) == "" {
+      expect (text, read_sheet(text, layout.answer()).points.size) == (text, rows.size)
     }
   }
 }
@@ -273,5 +285,8 @@ test "two years at the top of a sheet are never taken for a point unasked" (
   years: (Year, Year),
 ) {
   text = layout.row("Shop", "{years.0}", "{years.1}") + layout.body(rows, 0, 2)
-  expect read_sheet(text) fails _
+  expect read_sheet(text) fails Unsure { .. }
+  expect read_sheet(text, :point).points.size == rows.size + 1
+  headed = read_sheet(text, :headings)
+  expect headed.points.size == rows.size and headed.frame.up.label == "{years.1}"
 }
