@@ -13,6 +13,17 @@ test "cells from a spreadsheet keep their headings, names and decimals" {
   expect found.frame.up.label == "Profit" and found.frame.up.places == 2
 }
 
+test "a heading in any alphabet may have a number in it" {
+  heading = each("Продажи 2026", "2026年の売上", "Έτος 1")
+  expect read_sheet("{heading}\tProfit\n1\t2").frame.across.label == heading
+}
+
+test "a no-break space is a space" {
+  text = "~Leeds~\t~12~\t30~€\n~\t~\t~\nYork\t$~7\t5~%".replace("~", each("\u{a0}", "\u{202f}"))
+  found = read_sheet(text)
+  expect found.names == ["Leeds", "York"] and found.points == points_at([(12, 30), (7, 5)])
+}
+
 test "typed pairs need no headings or names" {
   found = read_sheet("1, 2\n\n3, 4.5")
   expect found.names == ["Point 1", "Point 2"] and found.points == points_at([(1, 20), (3, 45)])
