@@ -1,4 +1,5 @@
 // Reads a number as a spreadsheet shows it, without going through a float.
+import unicode
 import ../rules/line { Coordinate }
 
 // This leaves a Coordinate room for the margins of a chart.
@@ -8,7 +9,7 @@ pub const max_digits = 9
 pub data Number { is_negative: Bool, digits: Text, places: Size }
 
 pub fn read_number(cell: Str) -> Number? {
-  text = cell.trim().replace("−", "-")
+  text = unicode.trim(cell).replace("−", "-")
   unsigned = text.strip_prefix("-") else text.strip_prefix("+") else text
   (whole, after_point) = without_unit(unsigned).cut('.')
 
@@ -23,8 +24,8 @@ pub fn read_number(cell: Str) -> Number? {
 
 fn without_unit(text: Str) -> Str {
   for unit in ["$", "€", "£", "%"] {
-    if text.strip_prefix(unit) is some(rest) { return rest.trim() }
-    if text.strip_suffix(unit) is some(rest) { return rest.trim() }
+    if text.strip_prefix(unit) is some(rest) { return unicode.trim(rest) }
+    if text.strip_suffix(unit) is some(rest) { return unicode.trim(rest) }
   }
 
   text

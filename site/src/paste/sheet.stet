@@ -80,15 +80,12 @@ fn is_year(text: Str) -> Bool { text.to_int() is some(1900..=2099) }
 
 // A mistyped number such as "1,5" or "1e3" isn't a word, or its row would be lost as a heading.
 fn is_word(cell: Str) -> Bool {
-  first = cell.bytes.first() else return false
-  is_letter(first)
-    or cell.bytes.count(is_letter) >= 2
-    or not cell.bytes.any(byte => byte.is_digit())
+  chars = cell.chars.list()
+  first = chars.first() else return false
+  unicode.is_letter(first) or chars.count(unicode.is_letter) >= 2 or not has_digit(cell)
 }
 
 fn has_digit(cell: Str) -> Bool { cell.chars.any(unicode.is_digit) }
-
-fn is_letter(byte: u8) -> Bool { byte is 'a'..='z' | 'A'..='Z' }
 
 fn entries_of(text: Str) -> List<Entry> fails Unreadable {
   separator: csv.Separator = if text.has('\t') { '\t' } else if text.has(';') { ';' } else { ',' }
@@ -108,13 +105,13 @@ fn entries_of(text: Str) -> List<Entry> fails Unreadable {
     }
   }
 
-  rows.retain(row => row.any(cell => not cell.is_blank()))
+  rows.retain(row => row.any(cell => not unicode.trim(cell).is_empty()))
   rows.map(row => entry_of(row, rows[0].size, separator))
 }
 
 // Two dittos read as the quotation marks round one cell, which has a break at each end.
 fn is_between_dittos(cell: Str, separator: csv.Separator) -> Bool {
-  marks = cell.bytes.filter(byte => byte != ' ')
+  marks = unicode.trim_where(cell, mark => mark.is_space() and mark is not '\t' | '\r' | '\n').bytes
   [marks.first(), marks.last()].all(end => end == separator or end == '\r' or end == '\n')
 }
 
@@ -126,9 +123,13 @@ fn hides_a_row(cell: Str, separator: csv.Separator) -> Bool {
 }
 
 fn entry_of(row: [Text], width: Size, separator: csv.Separator) -> Entry fails Unreadable {
-  quoted = "“{row.map(cell => cell.trim()).join(" | ")}”"
+  quoted = "“{row.map(cell => unicode.trim(cell)).join(" | ")}”"
   match row {
-    [across, up] if width == 2 => Entry { name: "", across: across.trim(), up: up.trim() }
+    [across, up] if width == 2 => Entry {
+      name: "",
+      across: unicode.trim(across),
+      up: unicode.trim(up),
+    }
     [name, across, up] if width == 3 => {
       if separator == ',' and read_number(name) is not none {
         fail Unreadable {
@@ -136,7 +137,7 @@ fn entry_of(row: [Text], width: Size, separator: csv.Separator) -> Entry fails U
         }
       }
 
-      Entry { name: name.trim(), across: across.trim(), up: up.trim() }
+      Entry { name: unicode.trim(name), across: unicode.trim(across), up: unicode.trim(up) }
     }
     else => fail Unreadable {
       reason: "{quoted} doesn’t fit. Give every row two numbers, or every row a name and two numbers, with tabs or commas between them.",
