@@ -50,6 +50,14 @@ expect refusal("1, 0.000001\n2, 1000").starts_with("The column “Up” needs mo
 expect refusal("1, 2\n".repeat(100)) == ""
 expect refusal("1, 2\n".repeat(101)).starts_with("That’s 101 rows")
 
+test "one column of amounts isn't cut in two at its thousands" {
+  expect refusal("$1,200\n$2,350\n$3,050").contains("one number")
+  expect read_sheet("1, 200\n2, 350").points == points_at([(1, 200), (2, 350)])
+  expect read_sheet("Staff,Profit\n1,200\n2,350").points == points_at([(1, 200), (2, 350)])
+  expect read_sheet("Leeds,1,200\nYork,2,350").points == points_at([(1, 200), (2, 350)])
+  expect read_sheet("1,200\n2,35").points == points_at([(1, 200), (2, 35)])
+}
+
 test "two ditto marks don't swallow the row between them" {
   expect refusal("Leeds\t0\t0\n\"\t1\t2\n\"\t3\t4\nYork\t5\t7").contains("quotation marks")
   expect refusal("\"Leeds, 1, 2\nYork\", 3, 4").contains("quotation marks")
