@@ -309,3 +309,18 @@ test "two years at the top of a sheet are never taken for a point unasked" (
   headed = read_sheet(text, :headings)
   expect headed.points.size == rows.size and headed.frame.up.label == "{years.1}"
 }
+
+type Thousands = Int where 1000 <= it <= 999_999
+
+test "a single column of numbers is refused, with or without names" (
+  amounts: List<(Thousands, Bool, Style)>,
+) {
+  name = each("", "Leeds, ", "Leeds\t", "Leeds;")
+  places = each(0, 2)
+  lines = amounts.map(((size, is_negative, style)) => {
+    digits = size * 10.pow(places) + places
+    "{name}{written(if is_negative { -digits } else { digits }, places, style)}\r\n"
+  })
+
+  expect refusal(lines.join("")) != ""
+}
