@@ -106,7 +106,21 @@ fn entries_of(text: Str) -> List<Entry> fails Unreadable {
   }
 
   rows.retain(row => row.any(cell => not unicode.trim(cell).is_empty()))
-  rows.map(row => entry_of(row, rows[0].size, separator))
+  entries = rows.map(row => entry_of(row, rows[0].size, separator))
+  if separator == ',' and is_one_column(text) {
+    fail Unreadable {
+      reason: "Each row seems to have one number, and needs two. If these are pairs, put a space after each comma.",
+    }
+  }
+
+  entries
+}
+
+// Whether every row is like "1,200" or "Leeds, 1,200", whose last comma may only mark thousands.
+fn is_one_column(text: Str) -> Bool {
+  lines = text.lines().filter(line => not unicode.trim(line).is_empty())
+  ends = lines.filter_map(line => line.split_text(", ").list().last())
+  not ends.is_empty() and ends.all(end => end.has(',') and read_number(end) is not none)
 }
 
 // Two dittos read as the quotation marks round one cell, which has a break at each end.
