@@ -73,6 +73,16 @@ test "fewer points can be pasted during a glide, and while a later one is left o
   expect verdict(tab, "#workbench").contains("and equally, on Point 1 and Point 2.")
 }
 
+test "moving one point during a glide doesn't strand the others between two sheets" {
+  tab = open_tab("/")
+  plot(tab, "0, 0\n50, 50\n100, 100")
+  plot(tab, "0, 100\n50, 50\n100, 0")
+  wait(300ms)
+  tab.press_in(handle_of("#workbench", "Point 2"), "up")
+  wait(1s)
+  expect readings(tab, "#workbench")[0] == "−1.00"
+}
+
 test "one point, a column and a perfect line each get their own explanation" {
   tab = open_tab("/")
   plot(tab, "0, 0")
