@@ -1,4 +1,5 @@
-import test_tabs { css, open_tab }
+import test_tabs { BrowserTab, css, open_tab, wait }
+import ./passages/helpers { handle_of }
 
 with test_tabs
 
@@ -17,6 +18,36 @@ test "each takeaway links to the passage that showed it" {
   })
 
   expect titles == ["Draw it yourself", "Turn it on its side", "Put it to a vote", "Leave one out"]
+}
+
+// Where each point is, as its tooltip says.
+fn places(tab: BrowserTab, passage: Str) -> List<Text?> {
+  List.filled_by(tab.count(css("{passage} .handle")), i => {
+    tab.attribute(css("{passage} .layer:nth-of-type({i + 1}) .handle"), "data-tip")
+  })
+}
+
+test "whenever a glide is interrupted, the points that weren't moved end where it was taking them" {
+  set_time_limit(3m)
+  (passage, first, there, back) = each(
+    ("#medians", "January", "5 flops", "0 flops"),
+    ("#workbench", "Point 1", "One far point", "A curve"),
+  )
+  tab = open_tab("/")
+  tab.set_frame_rate(10)
+  tab.click(there)
+  wait(1s)
+  arrived = places(tab, passage)
+  for delay in [0ms, 300ms, 600ms, 1s] {
+    tab.click(back)
+    wait(1s)
+    tab.click(there)
+    wait(delay)
+    tab.press_in(handle_of(passage, first), "shift+up")
+    wait(1s)
+    expect places(tab, passage)[0] != arrived[0]
+    expect places(tab, passage)[1..] == arrived[1..]
+  }
 }
 
 test "nothing that a reader presses makes the page panic" {
