@@ -4,10 +4,11 @@ import ./motion { animate }
 
 pub helper cloud(start: List<Point>) {
   pub var points: List<Point> = start
+  var destination: List<Point> = start
 
-  // The reader's hand wins over a glide that's under way.
+  // A glide that's under way ends at once, so that no other point is stranded partway.
   pub fn move(at: Size, to: Point) {
-    glide.stop()
+    if glide.running { jump(@destination) }
     @points[at] = to
   }
 
@@ -20,6 +21,7 @@ pub helper cloud(start: List<Point>) {
   pub action glide(targets: List<Point>) {
     restart if running
 
+    @destination = targets
     from = copy @points
     await animate(800ms, progress => {
       @points = List.filled_by(targets.size, i => between(from[i], targets[i], progress))
