@@ -143,6 +143,21 @@ test "the steepest and the flattest slopes are shown in full, even on a phone" {
   expect not tab.overflows_horizontally(css("html"))
 }
 
+test "a very steep refit is drawn through its points" {
+  tab = open_tab("/")
+  tab.resize(1280, 900)
+  plot(tab, "1, 1\n2, 5\n3, 7\n999999999, 3")
+  tab.click("Leave out Point 4")
+
+  // Each line rises from corner to corner of its box. This is where the browser really put it.
+  dot = tab.bounding_boxes(css("#workbench .dot"))[1]
+  for line in [".trend.best", ".trend.median", ".fan line:last-of-type"] {
+    box = tab.bounding_box(css("#workbench {line}"))
+    crossing = box.x + box.width * (box.y + box.height - dot.y) / box.height
+    expect dot.x < crossing < dot.x + dot.width
+  }
+}
+
 test "long names and numbers still fit a phone" {
   tab = open_tab("/")
   tab.resize(340, 700)
