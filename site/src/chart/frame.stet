@@ -22,6 +22,12 @@ pub Spot is vector
 pub data Stroke { left: F64, right: F64 }
 pub Stroke is vector
 
+// A browser misplaces a line whose ends are very far outside the chart.
+const reach = 10_000.0
+
+// The part of a stroke that the browser is given.
+pub data Span { from: Spot, to: Spot } where from.y.abs() <= reach and to.y.abs() <= reach
+
 pub data Square { x: F64, y: F64, side: F64 }
 
 // An axis that has round ticks, and room for all these coordinates.
@@ -91,6 +97,10 @@ pub fn Frame.stroke(self, line: Line) -> Stroke {
 }
 
 pub fn Stroke.y_at(self, x: F64) -> F64 { @left + (@right - @left) * x / width }
+
+pub fn Stroke.span(self) -> Span {
+  Span { from: Spot { x: 0.0, y: @left }, to: Spot { x: width, y: @right } }
+}
 
 // The square that has the miss as one of its sides. It goes on the side that a rising line leaves
 // clear, unless it would then leave the chart and the other side has more room.

@@ -22,3 +22,19 @@ test "an area is in the upward axis's units, squared" {
   level = Line { rise: 0, base: 1000, run: 1 }
   expect sample.area(level, [Point { x: 0, y: 1150 }]).to_fixed(2) == "2.25"
 }
+
+test "however steep a line is, its span keeps to it and crosses the whole chart" (
+  x: u16,
+  y: u16,
+  tilt: i8,
+) {
+  spot = Spot { x: F64(x % 601), y: F64(y % 481) }
+  slope = F64(tilt) * each(0.01, 1.0, 1e3, 1e6, 1e9)
+  span = Stroke { left: spot.y - slope * spot.x, right: spot.y + slope * (width - spot.x) }.span()
+  expect span.from.x - 0.001 < spot.x < span.to.x + 0.001 and span.from != span.to
+  for end in [span.from, span.to] {
+    distance = (end.y - spot.y - slope * (end.x - spot.x)).abs() / slope.hypot(1.0)
+    expect distance < 0.001
+    expect not (0.0 < end.x < width and 0.0 < end.y < 480.0)
+  }
+}

@@ -1,6 +1,6 @@
 // The things that are drawn inside a chart.
 import ../rules/line { Point }
-import ./frame { Frame, Spot, Square, Stroke, width }
+import ./frame { Frame, Spot, Square, Stroke }
 
 // What a line stands for, which decides its color.
 pub type Tone = yours | best | swapped | median | ghost
@@ -13,16 +13,10 @@ pub view Dots(frame: Frame, points: [Point]) {
   for i, point in points key i { <Dot spot={frame.spot(point)}/> }
 }
 
-pub view Segment(from: Spot, to: Spot, tone: Tone) {
-  <line class="trend {tone.name}" x1={from.x} y1={from.y} x2={to.x} y2={to.y}/>
-}
-
 pub view Trend(stroke: Stroke, tone: Tone) {
-  <Segment
-    from={Spot { x: 0.0, y: stroke.left }}
-    to={Spot { x: width, y: stroke.right }}
-    tone={tone}
-  />
+  span = stroke.span()
+
+  <line class="trend {tone.name}" x1={span.from.x} y1={span.from.y} x2={span.to.x} y2={span.to.y}/>
 }
 
 pub view Tile(square: Square) {

@@ -1,6 +1,5 @@
 // The results of the influence test, as a drawing and as a sentence.
 import ../chart/chart { Chart, Tag }
-import ../chart/frame { width }
 import ../chart/marks { Dots, Squares, Trend }
 import ../chart/point_handles { Move, PointHandles }
 import ../dataset { Dataset }
@@ -34,8 +33,8 @@ view Refits(audit: Audit, left_out: Size?) {
 
   <g class="fan best">
     for at, refit in audit.refits key at {
-      stroke = frame.stroke(refit.line else continue)
-      <line x1="0" x2={width} y1={stroke.left} y2={stroke.right}/>
+      span = frame.stroke(refit.line else continue).span()
+      <line x1={span.from.x} y1={span.from.y} x2={span.to.x} y2={span.to.y}/>
     }
   </g>
   if shown.line is some(line) {
