@@ -98,8 +98,12 @@ pub fn Frame.stroke(self, line: Line) -> Stroke {
 
 pub fn Stroke.y_at(self, x: F64) -> F64 { @left + (@right - @left) * x / width }
 
-pub fn Stroke.span(self) -> Span {
-  Span { from: Spot { x: 0.0, y: @left }, to: Spot { x: width, y: @right } }
+pub fn Stroke.span(self) -> Span { Span { from: @within_reach(0.0), to: @within_reach(width) } }
+
+// The stroke's spot at this x, or the nearest one along it that's within reach.
+fn Stroke.within_reach(self, x: F64) -> Spot {
+  y = @y_at(x).clamp(-reach, reach)
+  Spot { x: if y == @y_at(x) { x } else { (y - @left) / (@right - @left) * width }, y }
 }
 
 // The square that has the miss as one of its sides. It goes on the side that a rising line leaves
