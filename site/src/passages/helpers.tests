@@ -59,3 +59,14 @@ pub fn cell_of(digits: Int, is_tiny: Bool) -> Text {
     "{digits}"
   }
 }
+
+// Presses the middle of a point's dot, and returns the label of the handle that this takes hold of.
+pub fn grabbed_at(tab: BrowserTab, passage: Str, name: Str) -> Text? {
+  chart = css("{passage} .plot")
+  (corner, box) = (tab.bounding_box(chart), tab.bounding_box(handle_of(passage, name)))
+  tab.point_at(chart, box.x + box.width / 2.0 - corner.x, box.y + box.height / 2.0 - corner.y)
+  tab.pointer_down()
+  label = tab.attribute(css(".held"), "aria-label")
+  tab.pointer_up()
+  label
+}

@@ -1,5 +1,5 @@
 import test_tabs { css, open_tab, wait }
-import ./helpers { box_of, drag_to, ends_of, handle_of, measure, push_left, verdict }
+import ./helpers { box_of, drag_to, ends_of, grabbed_at, handle_of, measure, push_left, verdict }
 
 with test_tabs
 
@@ -79,4 +79,10 @@ test "a month that stands alone beside a column holds the whole slope" {
   push_left(tab, handle_of("#leave-out", "January"))
   expect verdict(tab, "#leave-out").starts_with("No slope can be fitted. Every point has the same")
   expect tab.count(css("#leave-out .trend, #leave-out .fan line, #leave-out tr")) == 0
+}
+
+test "on a phone, pressing January doesn't take hold of March" {
+  tab = open_tab("/")
+  tab.resize(360, 800)
+  expect grabbed_at(tab, "#leave-out", "January") == "Move January"
 }
