@@ -1,5 +1,6 @@
 import test_tabs { BrowserTab, css, open_tab, wait }
-import ./passages/helpers { handle_of }
+import ./passages/helpers { grabbed_at, handle_of }
+import ./story { month_names }
 
 with test_tabs
 
@@ -18,6 +19,20 @@ test "each takeaway links to the passage that showed it" {
   })
 
   expect titles == ["Draw it yourself", "Turn it on its side", "Put it to a vote", "Leave one out"]
+}
+
+test "pressing any dot takes hold of its own point, on a narrow screen or a wide one" {
+  set_time_limit(3m)
+  tab = open_tab("/")
+  tab.resize(each(340, 1280), 900)
+  numbered = List.filled_by(11, i => "Point {i + 1}")
+  for (passage, names) in [
+    ("#medians", month_names),
+    ("#leave-out", month_names),
+    ("#workbench", numbered),
+  ] {
+    for name in names { expect grabbed_at(tab, passage, name) == "Move {name}" }
+  }
 }
 
 // Where each point is, as its tooltip says.
