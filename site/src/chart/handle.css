@@ -12,7 +12,7 @@
   padding: 0;
   border-radius: 2rem;
   background: none;
-  translate: -50% -50%;
+  margin: -1.125rem;
   transition: none;
   pointer-events: auto;
   touch-action: none;
@@ -29,8 +29,12 @@
   transition: scale 120ms;
 }
 
+/* A dot's own middle lies over its neighbors' buttons. A transform on the button would undo that. */
+.handle::after { content: ""; position: absolute; inset: 0.75rem; z-index: 1; border-radius: 50% }
+
 .handle:hover::before, .held::before { scale: 1.25 }
 
+.rod { margin: 0; translate: -50% -50% }
 .rod::before { content: none }
 .knob::before { border: 4px solid var(--tone); background: var(--paper); box-shadow: 0 2px 6px #0004 }
 
