@@ -34,6 +34,14 @@ test "pasted cells are fitted in their own units, with or without a point" {
   expect ends_of(tab, "#workbench .trend.median") == [377, -857]
 }
 
+test "a slope that moves only a little is given enough places to show it" {
+  tab = open_tab("/")
+  plot(tab, "10, 20.01\n20, 40\n30, 60.02\n40, 79.99\n50, 100.05")
+
+  // The slopes are 2.0007 and 1.9996.
+  expect verdict(tab, "#workbench").ends_with("the slope moves from 2.001 to 2.000.")
+}
+
 test "a mistake keeps the dialog, the text and the chart" {
   tab = open_tab("/")
   plot(tab, "1, 2\n3, four")
