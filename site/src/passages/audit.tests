@@ -3,7 +3,7 @@
 import ../chart/frame { Spot }
 import ../paste/sheet { read_sheet }
 import ../rules/median_slopes { median_line }
-import ./helpers { cell_of }
+import ./helpers { cell_of, number_in }
 
 const largest = 999_999_999
 
@@ -22,10 +22,6 @@ const past_the_corners = [
   Spot { x: 9000.0, y: -9000.0 },
   Spot { x: -9000.0, y: 9000.0 },
 ]
-
-fn number_in(text: Str) -> F64 {
-  text.replace(",", "").replace("−", "-").to_float() else panic("a number is shown")
-}
 
 fn expect_it_can_be_shown(dataset: Dataset) {
   (frame, results) = (dataset.frame, Audit(dataset))

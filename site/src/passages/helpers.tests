@@ -70,3 +70,8 @@ pub fn grabbed_at(tab: BrowserTab, passage: Str, name: Str) -> Text? {
   tab.pointer_up()
   label
 }
+
+pub fn number_in(text: Str) -> F64 {
+  plain = text.replace("$", "").replace(",", "").replace("−", "-")
+  plain.to_float() else panic("a number is shown")
+}
