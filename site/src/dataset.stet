@@ -7,9 +7,19 @@ import ./story { dollars }
 pub data Dataset { frame: Frame, points: List<Point>, names: List<Text>, is_money: Bool = false }
 
 // A slope in the units that the axes show, which may have different numbers of decimal places.
-pub fn Dataset.slope_text(self, slope: Fraction) -> Text {
-  shown = slope.times(ratio(10.pow(@frame.across.places), 10.pow(@frame.up.places)))
-  if @is_money { dollars(shown) } else { with_enough_places(shown) }
+fn Dataset.in_units(self, slope: Fraction) -> Fraction {
+  slope.times(ratio(10.pow(@frame.across.places), 10.pow(@frame.up.places)))
+}
+
+pub fn Dataset.slope_text(self, slope: Fraction, min_places: Size = 0) -> Text {
+  shown = @in_units(slope)
+  if @is_money { dollars(shown, max(min_places, 2)) } else { with_enough_places(shown, min_places) }
+}
+
+// A slope, with enough places to tell it from the other one and from zero.
+pub fn Dataset.slope_beside(self, slope: Fraction, other: Fraction) -> Text {
+  gap = slope.minus(other)
+  @slope_text(slope, max(places_for(@in_units(slope), 1), places_for(@in_units(gap), 1)))
 }
 
 pub fn Dataset.slope_of(self, fitted: Line?) -> Text {
@@ -22,9 +32,14 @@ pub fn Dataset.intercept_of(self, fitted: Line?) -> Text {
 }
 
 // Gives a number at least three significant digits, however small it is.
-fn with_enough_places(number: Fraction) -> Text {
-  if number.sign() == 0 { return "0" }
-  number.to_fixed((2.0 - number.abs().to_float().log10().floor()).to_int_clamped(0, 100))
+fn with_enough_places(number: Fraction, min_places: Size = 0) -> Text {
+  number.to_fixed(max(places_for(number, 3), min_places))
+}
+
+// The decimal places that it takes to show this many significant digits.
+fn places_for(number: Fraction, digits: Size) -> Size {
+  if number.sign() == 0 { return 0 }
+  (F64(digits) - 1.0 - number.abs().to_float().log10().floor()).to_int_clamped(0, 100)
 }
 
 expect with_enough_places(ratio(-1, 30_000)) == "−0.0000333"

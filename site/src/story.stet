@@ -65,8 +65,8 @@ pub fn area_of(drawn: Ends) -> Fraction {
   area
 }
 
-pub fn dollars(amount: Fraction) -> Text {
-  number = amount.to_fixed(2)
+pub fn dollars(amount: Fraction, places: Size = 2) -> Text {
+  number = amount.to_fixed(places)
   if number.strip_prefix("−") is some(size) { "−${size}" } else { "${number}" }
 }
 

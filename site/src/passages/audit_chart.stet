@@ -77,5 +77,6 @@ fn consequence(dataset: Dataset, line: Line, refit: Refit) -> Text {
     else return "the rest all have the same horizontal position. They have no run, so no slope can be fitted"
 
   verb = if line.rise.sign() * without.rise.sign() < 0 { "reverses" } else { "moves" }
-  "the slope {verb} from {dataset.slope_of(line)} to {dataset.slope_of(without)}"
+  (from, to) = (line.slope(), without.slope())
+  "the slope {verb} from {dataset.slope_beside(from, to)} to {dataset.slope_beside(to, from)}"
 }
