@@ -102,6 +102,14 @@ test "one point, a column and a perfect line each get their own explanation" {
   expect verdict(tab, "#workbench").starts_with("No one point matters.")
 }
 
+test "leaving out one of two points loses the slope, and the page says why" {
+  tab = open_tab("/")
+  plot(tab, "1, 1\n2, 3")
+  tab.click("Leave out Point 1")
+  expect readings(tab, "#workbench") == ["None", "None", "None"]
+  expect verdict(tab, "#workbench").ends_with("only one point is left, so no slope can be fitted.")
+}
+
 test "the most rows, of the largest numbers, are fitted and can be moved" {
   tab = open_tab("/")
   rows = List.filled_by(100, i => "{999_999_999 - i * 20_202_020}\t{i * i * 204_060 - 999_999_999}")
