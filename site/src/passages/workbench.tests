@@ -110,6 +110,24 @@ test "leaving out one of two points loses the slope, and the page says why" {
   expect verdict(tab, "#workbench").ends_with("only one point is left, so no slope can be fitted.")
 }
 
+test "whichever points share a column, a refit never loses its slope without a reason" {
+  set_time_limit(3m)
+  tab = open_tab("/")
+  for columns in ["12", "112", "121", "123", "1122", "2111"] {
+    xs = columns.chars.list()
+    plot(tab, List.filled_by(xs.size, i => "{xs[i]}, {i * i}").join("\n"))
+    wait(1s)
+    for at in 0..xs.size {
+      tab.click("Leave out Point {at + 1}")
+      is_lost = Set.of(xs[..at] + xs[at + 1..]).size == 1
+      expect (readings(tab, "#workbench")[0] == "None") == is_lost
+      if is_lost {
+        expect verdict(tab, "#workbench").contains("no slope can be fitted")
+      }
+    }
+  }
+}
+
 test "the most rows, of the largest numbers, are fitted and can be moved" {
   tab = open_tab("/")
   rows = List.filled_by(100, i => "{999_999_999 - i * 20_202_020}\t{i * i * 204_060 - 999_999_999}")
