@@ -60,6 +60,9 @@ pub view AuditVerdict(audit: Audit) {
         else => {
           "The conclusion depends most, and equally, on "
           <b class="yours">{listed(audit.leaders.map(at => audit.dataset.names[at]))}</b> "."
+          if audit.refits.size == 2 {
+            " Without either, only one point is left, so no slope can be fitted."
+          }
         }
       }
     </Verdict>
