@@ -39,8 +39,9 @@ pub view PasteDialog(on.plot: Dataset, on.close) {
         ></textarea>
       </label>
       <p class="muted">
-        "The first column of numbers goes across, and the second goes up. A row of headings and a "
-        "leading column of names are welcome. Up to {max_rows} rows, which never leave this page."
+        "Paste two columns: across, and then up. If there are three, the first names the points, "
+        "even if it holds numbers. A row of headings is welcome. Up to {max_rows} rows, which never "
+        "leave this page."
       </p>
       if @problem is some(:refused(reason)) { <p class="alert danger" role="alert">{reason}</p> }
       if @problem is some(:asking(question)) {

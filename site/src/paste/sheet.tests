@@ -24,6 +24,11 @@ test "a no-break space is a space" {
   expect found.names == ["Leeds", "York"] and found.points == points_at([(12, 30), (7, 5)])
 }
 
+test "the first of three columns names the points, even if it holds numbers" {
+  found = read_sheet("2025\t2\t9\n2026\t4\t3")
+  expect found.names == ["2025", "2026"] and found.points == points_at([(2, 9), (4, 3)])
+}
+
 test "typed pairs need no headings or names" {
   found = read_sheet("1, 2\n\n3, 4.5")
   expect found.names == ["Point 1", "Point 2"] and found.points == points_at([(1, 20), (3, 45)])
