@@ -22,6 +22,12 @@ pub fn Ends.line(self) -> Line {
 pub fn Ends.lifted(self, amount: Int) -> Ends {
   claim result.right - result.left == @right - @left
 
+  // It goes the way that was asked and no further, and only an edge stops it short.
+  spec moved = result.left - @left
+  claim min(amount, 0) <= moved <= max(amount, 0)
+  claim if moved < amount { max(result.left, result.right) == max_height }
+  claim if moved > amount { min(result.left, result.right) == 0 }
+
   allowed = amount.clamp(-min(@left, @right), max_height - max(@left, @right))
   Ends { left: @left + allowed, right: @right + allowed }
 }

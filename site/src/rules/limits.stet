@@ -33,6 +33,7 @@ pub fn fit_by_medians(points: [Point]) -> Line? {
 pub fn refit_each(points: [Point]) -> List<Refit> {
   require points.size <= max_points
   claim never panics
+  claim result.size == points.size
   claim every refit in result {
     if refit.line is some(line) { has_room(line) }
   }

@@ -85,6 +85,13 @@ pub fn median_line(points: [Point]) -> Line? {
       and 2 * votes.count(pair => lean(pair, line) < 0) <= votes.size
   }
 
+  // Its slope is as far above one of the middle two votes as it is below the other.
+  claim if result is some(line) {
+    votes = pairs_by_slope(points)
+    (low, high) = (votes[(votes.size - 1) / 2], votes[votes.size / 2])
+    lean(low, line) * (high.right.x - high.left.x) == -lean(high, line) * (low.right.x - low.left.x)
+  }
+
   claim if result is some(line) { halves(line, points) }
   claim if result is some(line) { has_room(line) }
 
