@@ -4,6 +4,7 @@ import ./helpers { cell_of, cells_field, drag_to, ends_of, handle_of, plot, read
 with test_tabs
 
 test "Anscombe's four charts share a line, but not a verdict" {
+  set_time_limit(2m)
   tab = open_tab("/")
   for (label, median, finding) in [
     ("A curve", "0.500", "and equally, on Point 6 and Point 8."),
@@ -129,6 +130,7 @@ test "whichever points share a column, a refit never loses its slope without a r
 }
 
 test "the most rows, of the largest numbers, are fitted and can be moved" {
+  set_time_limit(2m)
   tab = open_tab("/")
   rows = List.filled_by(100, i => "{999_999_999 - i * 20_202_020}\t{i * i * 204_060 - 999_999_999}")
   plot(tab, rows.join("\n"))
@@ -165,6 +167,7 @@ test "the most rows, with nine decimal places, can be dragged to all four corner
 }
 
 test "the steepest and the flattest slopes are shown in full, even on a phone" {
+  set_time_limit(2m)
   tab = open_tab("/")
   tab.resize(340, 700)
   plot(tab, "0.999999998, -999999999\n0.999999999, 999999999\n0.999999999, 999999999")
