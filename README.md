@@ -23,6 +23,18 @@ commands need Node 22.15 or later.
     stet test           # runs the tests, some of them in Chromium
     stet release        # writes the site to site/dist
 
+## Open questions for the owner
+
+- **Should pasted cells outlast a reload?** They're lost, as are the reader's line and any dragged
+  points. Keeping them would mean storing a firm's figures in the browser.
+- **Should a column that mixes units be refused?** "$", "€", "£" and "%" are ignored, so "50%" above
+  "0.6" plots 50 and 0.6. Refusing would also turn away a sheet with units on its first row alone.
+- **Should European numbers be read?** "1,5" is refused between tabs or semicolons, and "1.200" is
+  always 1.2. The page could ask which is meant.
+- **Should long numbers be rounded?** A formula's 1.333333333 has ten digits, so it's refused.
+- **Should three columns of numbers be refused?** The first is taken for names, which suits years
+  and shop numbers, but not a stray third column.
+
 ## The rules, and what's proved
 
 Points are whole numbers of an axis's smallest step, and fits are exact fractions, so no rule rests
@@ -43,8 +55,13 @@ on a tolerance. These are proved for any points:
   exactly when nothing changes.
 - **Each two points that have a slope get exactly one vote** on the median line, and the votes are
   in order. At most half of them are for a greater slope than the line's, and at most half for a
-  lesser. At most half the points are above it, and at most half below.
-- The hand-drawn line passes through both its handles, and lifting it never turns it.
+  lesser. Its slope is the mean of the middle two. At most half the points are above it, and at
+  most half below.
+- The hand-drawn line passes through both its handles. Lifting it never turns it, and moves it as
+  far as was asked unless an end meets the chart's edge.
+- Once pasted text is cut into rows, a sheet that's accepted has a point for each, or one fewer if
+  it has headings. A row with digits in both columns is headings only on the reader's word. Cutting
+  the text and reading its numbers are only tested.
 - An exact figure is rounded to its nearest last digit, with a half going away from zero.
 
 Those proofs are about calls that return. It's also proved that **a pasted sheet has at most 100
@@ -61,9 +78,10 @@ that the ranking's big integers have enough stack.
   point has to have one row, with its own figures, and a pressed row has to remove that point's dot.
 - Writing rounded digits as text, and putting a slope or a height in the axes' units. All 25,921
   lines that a hand can draw are tried, and none shows a smaller total than the revealed line.
-- That the median line takes the mean of the middle two, and not some other value between them.
+- That the median line's height is the mean of the middle two, and not another value between them.
 - That no pasted row is dropped or rounded. Generated sheets are read back with each separator, and
-  with headings, names, units, thousands and up to nine decimals. One with a mistake is refused.
+  with headings, names, units, thousands and up to nine decimals. One with a mistake is refused,
+  and so is a single column.
 - The map's rings, dragging, touch, keys, and fitting on a phone.
 
 All other arithmetic, such as a chart's axes and a line's total, is checked for overflow as it runs.
@@ -78,11 +96,16 @@ The tests show 100 rows of nine digits, whole or as decimals, and drag them to t
   There may be 100 rows, and a number may have nine digits once it's given as many decimals as the
   rest of its column. A period marks decimals, and a comma thousands. Blank rows are ignored.
   Anything else is refused with a reason, and not rounded or skipped.
-- A first row of words is taken for headings, unless both look like values, as "$ -", "#N/A" and
-  "12 kg" do. So the headings "6 months" and "12 months" are refused together, though "2026 sales"
-  and "2027 sales" aren't. "R12" and "R30" can't be told from "Q1" and "Q2", and label the axes.
-- A quoted cell may have several lines, but is refused if it seems to hold a row of numbers, as it
-  does between two ditto marks.
+- Cells are divided by tabs if the text has any, or else by semicolons, or else by commas. So a
+  sheet with commas between its cells is refused if a name has a semicolon, or is a number.
+- A first row of words is taken for headings. The reader is asked if both words could be values, as
+  with "Q1", "R12", "#N/A" and "12 kg", or if the row is two years. Other numbers are a point.
+- If every row could be one number, like "1,200" or "Leeds, 1,200", the sheet is refused.
+- Ditto marks are refused. A quoted cell may have several lines, but is refused if it seems to hold
+  a row of numbers, or both begins and ends with a separator or a line break.
+- A slope is shown to the cent or to three digits, and in a verdict to as many as show its change.
+- Moving a point while the dots are gliding sends the others straight to where they were going.
+- The trail on the map keeps the reader's last 800 moves.
 
 ## The code
 
