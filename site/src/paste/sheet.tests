@@ -212,7 +212,15 @@ test "no row is dropped or rounded, however the sheet is written" (
   x_places: UpToNine,
   y_places: UpToNine,
 ) {
-  found = read_sheet(layout.top() + layout.body(rows, x_places, y_places), layout.answer())
+  text = layout.top() + layout.body(rows, x_places, y_places)
+
+  // Bare pairs such as "5,123" are the very text of a single column.
+  if text.lines().all(line => read_number(line) is not none) {
+    expect refusal(text).contains("one number")
+    return
+  }
+
+  found = read_sheet(text, layout.answer())
   (across, up) = (found.frame.across, found.frame.up)
   expect across.label == (layout.headings?.across else "Across")
   expect up.label == (layout.headings?.up else "Up")
@@ -310,7 +318,12 @@ test "two years at the top of a sheet are never taken for a point unasked" (
 ) {
   text = layout.row("Shop", "{years.0}", "{years.1}") + layout.body(rows, 0, 2)
   expect read_sheet(text) fails Unsure { .. }
-  expect read_sheet(text, :point).points.size == rows.size + 1
+  if rows.size < 100 {
+    expect read_sheet(text, :point).points.size == rows.size + 1
+  } else {
+    expect refusal(text, :point).contains("101 rows")
+  }
+
   headed = read_sheet(text, :headings)
   expect headed.points.size == rows.size and headed.frame.up.label == "{years.1}"
 }
