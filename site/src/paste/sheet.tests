@@ -54,6 +54,8 @@ expect refusal("1, 2\n\"3, 4").contains("quotation marks")
 expect refusal("1, 0.000001\n2, 1000").starts_with("The column “Up” needs more than 9 digits")
 expect refusal("1, 2\n".repeat(100)) == ""
 expect refusal("1, 2\n".repeat(101)).starts_with("That’s 101 rows")
+expect refusal("2026, 2027\n" + "1, 2\n".repeat(100), :point).starts_with("That’s 101 rows")
+expect refusal("5,123").contains("one number")
 
 test "one column of amounts isn't cut in two at its thousands" {
   expect refusal("$1,200\n$2,350\n$3,050").contains("one number")
