@@ -23,17 +23,24 @@ commands need Node 22.15 or later.
     stet test           # runs the tests, some of them in Chromium
     stet release        # writes the site to site/dist
 
-## Open questions for the owner
+## The owner's decisions
 
-- **Should pasted cells outlast a reload?** They're lost, as are the reader's line and any dragged
-  points. Keeping them would mean storing a firm's figures in the browser.
-- **Should a column that mixes units be refused?** "$", "€", "£" and "%" are ignored, so "50%" above
-  "0.6" plots 50 and 0.6. Refusing would also turn away a sheet with units on its first row alone.
-- **Should European numbers be read?** "1,5" is refused between tabs or semicolons, and "1.200" is
-  always 1.2. The page could ask which is meant.
-- **Should long numbers be rounded?** A formula's 1.333333333 has ten digits, so it's refused.
-- **Should three columns of numbers be refused?** The first is taken for names, which suits years
-  and shop numbers, but not a stray third column.
+- **Mixed units are refused.** A column of numbers may not have two different signs among $, €, £
+  and %, or % on only some of its numbers. The reason quotes two cells that disagree. A currency
+  sign on only some numbers is fine, since accounts are written that way.
+- **Long decimals are rounded.** A column that's too long is rounded to the most decimals with which
+  all of it fits in nine digits. That's done once, from the pasted digits, with a half going away
+  from zero. While those points are shown, a note by the chart names each rounded column and the
+  decimals kept. A column is refused if it doesn't fit even as whole numbers, or if its numbers
+  differ but would all round to the same.
+- **European numbers aren't read.** The dialog says that a period marks decimals, so "1.200" is 1.2.
+- **Nothing outlasts a reload.**
+- **The first of three columns is names,** even if it holds numbers.
+- **The points that matter most are orange** in passages 6 and 8, as they are in the verdict. If
+  there's only one, its name is beside it.
+- In passage 6's table, a change that isn't zero but rounds to no cents reads "under 1¢".
+- A pasted column with no negative number gets no axis below zero. An axis has at least three
+  labels, evenly spaced. It doesn't mix "8000" with "10,000", and years have no comma.
 
 ## The rules, and what's proved
 
