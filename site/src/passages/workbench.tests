@@ -206,3 +206,18 @@ test "long names and numbers still fit a phone" {
   tab.click("Leave out {name}")
   expect not tab.overflows_horizontally(css("html"))
 }
+
+test "a shop whose figures are both TBD doesn't vanish into the headings" {
+  tab = open_tab("/")
+  plot(tab, "Leeds\tTBD\tTBD\nYork\t1\t2\nHull\t2\t5\nBath\t4\t4")
+  expect tab.texts(css("dialog .alert")) == ["Are “TBD” and “TBD” headings, or your first point?"]
+  wait(1s)
+  tab.click("They’re a point")
+  expect tab.has_text(css("dialog .alert"), "“TBD” isn’t a number")
+
+  wait(1s)
+  tab.click("Plot them")
+  wait(1s)
+  tab.click("They’re headings")
+  expect readings(tab, "#workbench")[0] == "0.500" and tab.count(css("#workbench .dot")) == 3
+}
