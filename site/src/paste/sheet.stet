@@ -25,11 +25,13 @@ pub fn read_sheet(text: Str, answer: FirstRow? = none) -> Dataset fails Unreadab
     1 <= result.points.size <= max_points and result.names.size == result.points.size
   }
 
-  // Only the first row can fail to be a point. If it has digits in both columns, that takes the
-  // reader's word.
+  // Only the first row can fail to be a point. That takes the reader's word if it has digits in both
+  // columns, or if it couldn't tell the two axes apart.
   claim if succeeds {
     rows = entries_of(text)
-    may_be_a_point = has_digit(rows[0].across) and has_digit(rows[0].up) and answer != :headings
+    has_digits = has_digit(rows[0].across) and has_digit(rows[0].up)
+    are_alike = unicode.name_key(rows[0].across) == unicode.name_key(rows[0].up)
+    may_be_a_point = (has_digits or are_alike) and answer != :headings
     result.points.size == rows.size or (result.points.size == rows.size - 1 and not may_be_a_point)
   }
 
