@@ -67,8 +67,8 @@ on a tolerance. These are proved for any points:
 - The hand-drawn line passes through both its handles. Lifting it never turns it, and moves it as
   far as was asked unless an end meets the chart's edge.
 - Once pasted text is cut into rows, a sheet that's accepted has a point for each, or one fewer if
-  it has headings. A row with digits in both columns is headings only on the reader's word. Cutting
-  the text and reading its numbers are only tested.
+  it has headings. A row with digits in both columns, or the same word in both, is headings only on
+  the reader's word. Cutting the text and reading its numbers are only tested.
 - An exact figure is rounded to its nearest last digit, with a half going away from zero.
 
 Those proofs are about calls that return. It's also proved that **a pasted sheet has at most 100
@@ -106,7 +106,9 @@ The tests show 100 rows of nine digits, whole or as decimals, and drag them to t
 - Cells are divided by tabs if the text has any, or else by semicolons, or else by commas. So a
   sheet with commas between its cells is refused if a name has a semicolon, or is a number.
 - A first row of words is taken for headings. The reader is asked if both words could be values, as
-  with "Q1", "R12", "#N/A" and "12 kg", or if the row is two years. Other numbers are a point.
+  with "Q1", "R12", "#N/A" and "12 kg", if they're the same word, whatever its capitals, or if the
+  row is two years. Other numbers are a point. Two different words can't be told from headings, so a
+  first shop whose figures are "TBD" and "pending" titles the axes, and isn't plotted.
 - If every row could be one number, like "1,200" or "Leeds, 1,200", the sheet is refused.
 - Ditto marks are refused. A quoted cell may have several lines, but is refused if it seems to hold
   a row of numbers, or both begins and ends with a separator or a line break.

@@ -25,8 +25,8 @@ pub fn read_sheet(text: Str, answer: FirstRow? = none) -> Dataset fails Unreadab
     1 <= result.points.size <= max_points and result.names.size == result.points.size
   }
 
-  // Only the first row can fail to be a point. That takes the reader's word if it has digits in both
-  // columns, or if it couldn't tell the two axes apart.
+  // Only the first row can fail to be a point. That takes the reader's word if it has digits in
+  // both columns, or if it couldn't tell the two axes apart.
   claim if succeeds {
     rows = entries_of(text)
     has_digits = has_digit(rows[0].across) and has_digit(rows[0].up)
@@ -60,9 +60,11 @@ fn is_heading(entry: Entry, answer: FirstRow?) -> Bool fails Unsure {
   are_words = is_word(entry.across) and is_word(entry.up)
   are_years = is_year(entry.across) and is_year(entry.up)
 
-  // One heading may look like a value, as "%" does. If both do, they may be a row of data.
+  // One heading may look like a value, as "%" does. If both do, or they're the same word, such as
+  // "TBD", they may be a row of data.
   are_values = looks_like_a_value(entry.across) and looks_like_a_value(entry.up)
-  if not (are_years or (are_words and are_values)) { return are_words }
+  are_alike = unicode.name_key(entry.across) == unicode.name_key(entry.up)
+  if not (are_years or (are_words and (are_values or are_alike))) { return are_words }
 
   given = answer else fail Unsure {
     question: "Are “{entry.across}” and “{entry.up}” headings, or your first point?",

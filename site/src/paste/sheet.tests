@@ -81,6 +81,13 @@ test "a first row that could be a point or headings isn't guessed at" {
   expect read_sheet("{top}\nLeeds\t12\t15\nYork\t14\t11") fails Unsure { .. }
 }
 
+test "the same word twice on top is asked about in any case, and two different words aren't" {
+  top = each("pending\tPending", "НЕТ\t нет")
+  expect read_sheet("Leeds\t{top}\nYork\t1\t2") fails Unsure { .. }
+  expect read_sheet("Leeds\tTBD\tpending\nYork\t1\t2").frame.up.label == "pending"
+  expect read_sheet("Leeds\t5\t5\nYork\t1\t2").points.size == 2
+}
+
 test "every row becomes its own point, inside a chart of a few ticks" (rows: List<(i32, i16)>) {
   points = rows.map(((x, y)) => Point { x: Int(x) % 1_000_000_000, y: Int(y) })
   text = points.map(point => "{point.x}\t{point.y}").join("\n")
