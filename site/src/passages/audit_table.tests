@@ -160,3 +160,9 @@ test "a sorted table follows a dragged month, and the same month stays left out"
   expect tab.texts(css("#leave-out td [aria-pressed=true]")) == ["February"]
   expect tab.texts(css("#leave-out .tag")) == ["Without February"]
 }
+
+test "on a phone, the table's last column isn't cut off" {
+  tab = open_tab("/")
+  tab.resize(360, 800)
+  expect not tab.overflows_horizontally(css("#leave-out .refits"))
+}
