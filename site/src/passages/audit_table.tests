@@ -1,6 +1,6 @@
 import test_tabs { BrowserTab, css, in_row, open_tab, wait }
 import ../story { month_names }
-import ./helpers { drag_to, handle_of, plot, readings }
+import ./helpers { drag_to, five_shops, handle_of, plot, readings }
 
 with test_tabs
 
@@ -165,4 +165,39 @@ test "on a phone, the table's last column isn't cut off" {
   tab = open_tab("/")
   tab.resize(360, 800)
   expect not tab.overflows_horizontally(css("#leave-out .refits"))
+}
+
+// Only a name may be shortened, and some of it has to be left.
+fn expect_whole_table(tab: BrowserTab, passage: Str) {
+  expect not tab.overflows_horizontally(css("{passage} .refits"))
+  for cell in ["th:nth-child(1)", "th:nth-child(2)", "th:nth-child(3)"] {
+    expect not tab.overflows_horizontally(css("{passage} {cell}"))
+  }
+
+  row = "{passage} tr:has(.yours)"
+  for cell in ["td:nth-child(2)", "td:nth-child(3)", ".change"] {
+    expect not tab.overflows_horizontally(css("{row} {cell}"))
+  }
+
+  expect tab.bounding_box(css("{row} .bar")).width >= 32.0
+  expect tab.bounding_box(css("{row} button")).width >= 32.0
+}
+
+test "all three columns show whole at any width, however long the names and figures are" {
+  set_time_limit(3m)
+  tab = open_tab("/")
+  tab.resize(each(340, 360, 900, 1280), 900)
+  expect_whole_table(tab, "#leave-out")
+  expect_whole_table(tab, "#workbench")
+  for cells in [
+    "{five_shops}",
+    five_shops.replace("London", "Llanfairpwllgwyngyll".repeat(4)),
+    "0.000000001, -999999999\n0.000000002, 999999999\n0.000000009, 0",
+    "-999999999, 0\n1, 0.000000001\n5000, 0",
+  ] {
+    plot(tab, cells)
+    wait(1s)
+    expect_whole_table(tab, "#workbench")
+    expect not tab.overflows_horizontally(css("html"))
+  }
 }

@@ -51,6 +51,16 @@ pub fn plot(tab: BrowserTab, cells: Str) {
   tab.click("Plot them")
 }
 
+// London spends far more than the rest, and sells no more for it.
+pub const five_shops = """
+  Shop\tAds\tSales
+  Leeds\t1,000\t5,200
+  Bath\t2,500\t7,100
+  York\t4,000\t9,900
+  Hull\t5,500\t11,000
+  London\t30,000\t8,000
+  """
+
 // Up to nine digits, as a whole number or as nine decimal places.
 pub fn cell_of(digits: Int, is_tiny: Bool) -> Text {
   if is_tiny {
