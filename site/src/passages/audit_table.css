@@ -3,13 +3,19 @@
 .refits :global(tbody tr) { position: relative }
 .refits :global(tr:has([aria-pressed="true"])) { --row-background: var(--selected) }
 
+/* The table never scrolls sideways. A long name is shortened, and a long figure wraps. */
+.refits :global(table) { table-layout: auto; width: 100%; min-width: 0 !important }
+.refits :global(td) { max-width: none; white-space: normal; overflow-wrap: anywhere }
+.refits :global(td:first-child) { width: 32%; max-width: 0 }
+button { display: block; max-width: 100%; overflow: hidden; text-overflow: ellipsis; white-space: nowrap }
+
 /* A row's button can be pressed anywhere in the row. */
 button::after { content: ""; position: absolute; inset: 0 }
 button[aria-pressed="true"] { background: none; text-decoration: line-through }
 
 .change {
   display: grid;
-  grid-template-columns: 1fr clamp(2rem, 8vw, 6rem);
+  grid-template-columns: 1fr clamp(2rem, 16vw - 7rem, 6rem);
   gap: 0.5rem;
   align-items: center;
 }

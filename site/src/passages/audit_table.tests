@@ -170,8 +170,12 @@ test "on a phone, the table's last column isn't cut off" {
 // Only a name may be shortened, and some of it has to be left.
 fn expect_whole_table(tab: BrowserTab, passage: Str) {
   expect not tab.overflows_horizontally(css("{passage} .refits"))
-  for cell in ["th:nth-child(1)", "th:nth-child(2)", "th:nth-child(3)"] {
-    expect not tab.overflows_horizontally(css("{passage} {cell}"))
+  box = tab.bounding_box(css("{passage} .refits"))
+  for label in ["Left out", "Slope", "Change"] {
+    heading = css("{passage} th button", text: label)
+    place = tab.bounding_box(heading)
+    expect box.x <= place.x and place.x + place.width <= box.x + box.width
+    expect not tab.overflows_horizontally(heading)
   }
 
   row = "{passage} tr:has(.yours)"
@@ -200,4 +204,15 @@ test "all three columns show whole at any width, however long the names and figu
     expect_whole_table(tab, "#workbench")
     expect not tab.overflows_horizontally(css("html"))
   }
+}
+
+test "a row whose name is shortened can still be pressed at its far end" {
+  tab = open_tab("/")
+  tab.resize(360, 800)
+  plot(tab, five_shops.replace("London", "London and the Home Counties"))
+  wait(1s)
+  tab.point_at(css("#workbench tr:has(.yours)"), 320.0, 15.0)
+  tab.pointer_down()
+  tab.pointer_up()
+  expect tab.texts(css("#workbench .tag")) == ["Without London and the Home Counties"]
 }
