@@ -65,6 +65,12 @@ test "one column of amounts isn't cut in two at its thousands" {
   expect read_sheet("1,200\n2,35").points == points_at([(1, 200), (2, 35)])
 }
 
+test "a semicolon in one name isn't blamed on the headings" {
+  reason = refusal("Shop,Ads,Sales\nLeeds; north,1,2\nYork,2,5\nHull,4,4")
+  expect reason.starts_with("“Leeds; north,1,2”")
+  expect reason.contains("semicolons were taken to divide the cells")
+}
+
 test "two ditto marks don't swallow the row between them" {
   expect refusal("Leeds\t0\t0\n\"\t1\t2\n\"\t3\t4\nYork\t5\t7").contains("quotation marks")
   expect refusal("\"Leeds, 1, 2\nYork\", 3, 4").contains("quotation marks")
