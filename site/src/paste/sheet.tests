@@ -324,6 +324,28 @@ test "wherever dittos are typed, a sheet is refused or keeps all its rows" (layo
   }
 }
 
+test "wherever stray semicolons are, the first row that has one is quoted" (
+  drawn: Layout,
+  rows: DrawnRows,
+  place: u8,
+) {
+  layout = Layout { ..drawn, divider: :comma, has_names: true }
+  at = Int(place) % rows.size
+  (above, below) = (layout.body(rows[..at], 0, 2), layout.body(rows[at..], 0, 2))
+  name = each("Hull; north", "\"Hull; north\"")
+  reason = refusal("{layout.top()}{above}{name},1,2\n{below}Bath; south,3,4")
+  expect reason.starts_with("“Hull; north,1,2”") and reason.contains("semicolons")
+}
+
+test "a row with a cell too many is the one that's quoted, whatever divides the cells" (
+  layout: Layout,
+  rows: DrawnRows,
+) {
+  long_row = ["Hull", "1", "2", "3"].join(layout.divider.text)
+  reason = refusal(layout.top() + layout.body(rows, 0, 2) + long_row)
+  expect reason.starts_with("“Hull | 1 | 2 | 3” doesn’t fit")
+}
+
 type Year = Int where 1900 <= it <= 2099
 
 test "two years at the top of a sheet are never taken for a point unasked" (
