@@ -104,7 +104,8 @@ The tests show 100 rows of nine digits, whole or as decimals, and drag them to t
   rest of its column. A period marks decimals, and a comma thousands. Blank rows are ignored.
   Anything else is refused with a reason, and not rounded or skipped.
 - Cells are divided by tabs if the text has any, or else by semicolons, or else by commas. So a
-  sheet with commas between its cells is refused if a name has a semicolon, or is a number.
+  sheet with commas between its cells is refused if a name has a semicolon, or is a number. If there
+  are no tabs and only some rows have a semicolon, the reason quotes the first of them.
 - A first row of words is taken for headings. The reader is asked if both words could be values, as
   with "Q1", "R12", "#N/A" and "12 kg", if they're the same word, whatever its capitals, or if the
   row is two years. Other numbers are a point. Two different words can't be told from headings, so a

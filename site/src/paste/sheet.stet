@@ -93,6 +93,12 @@ fn has_digit(cell: Str) -> Bool { cell.chars.any(unicode.is_digit) }
 
 fn entries_of(text: Str) -> List<Entry> fails Unreadable {
   separator: csv.Separator = if text.has('\t') { '\t' } else if text.has(';') { ';' } else { ',' }
+  if separator == ';' and row_with_stray_semicolon(text) is some(stray) {
+    fail Unreadable {
+      reason: "“{stray}” has a semicolon, so semicolons were taken to divide the cells. But some rows have none. Take them all out, or divide every row with them.",
+    }
+  }
+
   var rows = csv.rows(text, separator) catch e {
     fail Unreadable { reason: "Line {e.line} can’t be read. Check its quotation marks." }
   }
@@ -118,6 +124,20 @@ fn entries_of(text: Str) -> List<Entry> fails Unreadable {
   }
 
   entries
+}
+
+// The first row that has a semicolon, if only some rows do.
+fn row_with_stray_semicolon(text: Str) -> Text? {
+  // Quoted cells can only be read with the separator that they were written for.
+  separators: List<csv.Separator> = [';', ',']
+  for separator in separators {
+    rows = csv.rows(text, separator) catch _ { continue }
+    lines = rows.map(row => "{unicode.trim(row.join("{Char(separator)}"))}")
+    if lines.all(line => line.is_empty() or line.has(';')) { return none }
+    return lines.first_where(line => line.has(';'))
+  }
+
+  none
 }
 
 // Whether every row is like "1,200" or "Leeds, 1,200", whose last comma may only mark thousands.
