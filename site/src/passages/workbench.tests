@@ -221,3 +221,9 @@ test "a shop whose figures are both TBD doesn't vanish into the headings" {
   tab.click("They’re headings")
   expect readings(tab, "#workbench")[0] == "0.500" and tab.count(css("#workbench .dot")) == 3
 }
+
+test "a currency's sign may be on one row alone, beside a column of percentages" {
+  tab = open_tab("/")
+  plot(tab, "$1\t50%\n2\t60%\n3\t70%")
+  expect readings(tab, "#workbench") == ["10.0", "40.0", "10.0"]
+}

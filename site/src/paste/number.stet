@@ -1,17 +1,19 @@
 // Reads a number as a spreadsheet shows it, without going through a float.
 import unicode
 import ../rules/line { Coordinate }
+import ./unit { Unit }
 
 // This leaves a Coordinate room for the margins of a chart.
 pub const max_digits = 9
 
 // The number 12.5 has the digits "125" and one place.
-pub data Number { is_negative: Bool, digits: Text, places: Size }
+pub data Number { is_negative: Bool, digits: Text, places: Size, unit: Unit? }
 
 pub fn read_number(cell: Str) -> Number? {
   text = unicode.trim(cell).replace("−", "-")
   unsigned = text.strip_prefix("-") else text.strip_prefix("+") else text
-  (whole, after_point) = without_unit(unsigned).cut('.')
+  (figure, unit) = cut_unit(unsigned)
+  (whole, after_point) = figure.cut('.')
 
   var decimals = after_point else ""
   if whole.is_empty() and decimals.is_empty() { return none }
@@ -19,16 +21,16 @@ pub fn read_number(cell: Str) -> Number? {
 
   digits = "0{try without_commas(whole)}{decimals}"
   if not digits.bytes.all(byte => byte.is_digit()) { return none }
-  Number { is_negative: text.starts_with("-"), digits, places: decimals.size }
+  Number { is_negative: text.starts_with("-"), digits, places: decimals.size, unit }
 }
 
-fn without_unit(text: Str) -> Str {
-  for unit in ["$", "€", "£", "%"] {
-    if text.strip_prefix(unit) is some(rest) { return unicode.trim(rest) }
-    if text.strip_suffix(unit) is some(rest) { return unicode.trim(rest) }
+fn cut_unit(text: Str) -> (Str, Unit?) {
+  for unit in Unit.all {
+    if text.strip_prefix(unit.sign) is some(rest) { return (unicode.trim(rest), unit) }
+    if text.strip_suffix(unit.sign) is some(rest) { return (unicode.trim(rest), unit) }
   }
 
-  text
+  (text, none)
 }
 
 // A comma has to mark thousands. "1,5" is refused, since it surely doesn't mean 15.

@@ -6,6 +6,7 @@ import ../chart/frame { Axis, Frame }
 import ../dataset { Dataset }
 import ../rules/line { Coordinate, Point, max_points }
 import ./number { max_digits, read_number }
+import ./unit { find_clash }
 
 // The median line weighs every pair at each move of a point, which gets slow with more than this.
 pub const max_rows = 100
@@ -185,6 +186,12 @@ fn entry_of(row: [Text], width: Size, separator: csv.Separator) -> Entry fails U
 
 fn read_column(label: Str, cells: [Text]) -> (Axis, List<Coordinate>) fails Unreadable {
   numbers = cells.map(cell => read_number(cell) else fail not_a_number(cell))
+  if find_clash(numbers.map(number => number.unit)) is some((first, second)) {
+    fail Unreadable {
+      reason: "The column “{label}” mixes units, as in “{cells[first]}” and “{cells[second]}”. Put all its numbers in one unit.",
+    }
+  }
+
   places = numbers.map(number => number.places).max() else 0
   coordinates = numbers.map(number => number.coordinate(places) else fail Unreadable {
     reason: "The column “{label}” needs more than {max_digits} digits. Round it, or change its unit.",

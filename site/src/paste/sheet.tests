@@ -19,7 +19,7 @@ test "a heading in any alphabet may have a number in it" {
 }
 
 test "a no-break space is a space" {
-  text = "~Leeds~\t~12~\t30~€\n~\t~\t~\nYork\t$~7\t5~%".replace("~", each("\u{a0}", "\u{202f}"))
+  text = "~Leeds~\t~12~€\t30~%~\n~\t~\t~\nYork\t€~7\t5~%".replace("~", each("\u{a0}", "\u{202f}"))
   found = read_sheet(text)
   expect found.names == ["Leeds", "York"] and found.points == points_at([(12, 30), (7, 5)])
 }
@@ -56,6 +56,17 @@ expect refusal("1, 2\n".repeat(100)) == ""
 expect refusal("1, 2\n".repeat(101)).starts_with("That’s 101 rows")
 expect refusal("2026, 2027\n" + "1, 2\n".repeat(100), :point).starts_with("That’s 101 rows")
 expect refusal("5,123").contains("one number")
+
+test "a column that mixes units is refused, with two cells that disagree" {
+  expect refusal("1\t50%\n2\t0.6\n3\t70%").contains("“50%” and “0.6”")
+  expect refusal("1\t$10\n2\t€20\n3\t$30").contains("“$10” and “€20”")
+  expect refusal("5\t1\n£6\t2\n7\t3\n-$8\t4")
+    == "The column “Across” mixes units, as in “£6” and “-$8”. Put all its numbers in one unit."
+}
+
+test "the signs in headings and names aren't units of a column" {
+  expect read_sheet("Deal\tAds in €\t%\n5%\t$1\t2\n£5\t3\t4").points == points_at([(1, 2), (3, 4)])
+}
 
 test "one column of amounts isn't cut in two at its thousands" {
   expect refusal("$1,200\n$2,350\n$3,050").contains("one number")
@@ -165,7 +176,20 @@ data Style { unit: Unit, has_commas: Bool, is_typeset: Bool, is_padded: Bool, ke
 data Figure { digits: NineDigits, style: Style }
 data DrawnRow { name: Name, x: Figure, y: Figure, follows_gap: Bool }
 type DrawnRows = List<DrawnRow> where 1 <= it.size <= 100
-data Layout { divider: Divider, headings: Headings?, has_names: Bool, is_from_windows: Bool }
+
+data Layout {
+  divider: Divider,
+  headings: Headings?,
+  has_names: Bool,
+  is_from_windows: Bool,
+  x_unit: Unit,
+  y_unit: Unit,
+}
+
+// A column has one unit, though a currency's sign may be left off.
+fn Style.in_column(self, unit: Unit) -> Style {
+  Style { ..self, unit: if @unit == :bare and unit != :percent { :bare } else { unit } }
+}
 
 // Writes digits / 10^places.
 fn written(digits: Int, places: Size, style: Style) -> Text {
@@ -210,8 +234,9 @@ fn Layout.body(self, rows: [DrawnRow], x_places: Size, y_places: Size) -> Text {
   var text = ""
   for row in rows {
     if row.follows_gap { text.add(@row("", "", "")) }
-    across = written(row.x.digits, x_places, row.x.style)
-    text.add(@row(row.name.text, across, written(row.y.digits, y_places, row.y.style)))
+    across = written(row.x.digits, x_places, row.x.style.in_column(@x_unit))
+    up = written(row.y.digits, y_places, row.y.style.in_column(@y_unit))
+    text.add(@row(row.name.text, across, up))
   }
 
   text
@@ -285,9 +310,9 @@ test "a row with a mistake is refused wherever it is, and never skipped" (
 ) {
   at = Int(place) % rows.size
   spoiled = if is_across {
-    layout.row("Hull", mistake.text, "7")
+    layout.row("Hull", mistake.text, "7{layout.y_unit.suffix}")
   } else {
-    layout.row("Hull", "7", mistake.text)
+    layout.row("Hull", "7{layout.x_unit.suffix}", mistake.text)
   }
 
   text = layout.top() + layout.body(rows[..at], 0, 2) + spoiled + layout.body(rows[at + 1..], 0, 2)
@@ -355,10 +380,12 @@ test "two years at the top of a sheet are never taken for a point unasked" (
 ) {
   text = layout.row("Shop", "{years.0}", "{years.1}") + layout.body(rows, 0, 2)
   expect read_sheet(text) fails Unsure { .. }
-  if rows.size < 100 {
-    expect read_sheet(text, :point).points.size == rows.size + 1
-  } else {
+  if rows.size == 100 {
     expect refusal(text, :point).contains("101 rows")
+  } else if layout.x_unit == :percent or layout.y_unit == :percent {
+    expect refusal(text, :point).contains("mixes units")
+  } else {
+    expect read_sheet(text, :point).points.size == rows.size + 1
   }
 
   headed = read_sheet(text, :headings)
