@@ -1,10 +1,17 @@
 // Some named points, with the chart that they're drawn in.
-import ./chart/frame { Frame }
+import ./chart/frame { Axis, Frame }
 import ./rules/fraction { Fraction, ratio }
 import ./rules/line { Line, Point }
 import ./story { dollars }
 
-pub data Dataset { frame: Frame, points: List<Point>, names: List<Text>, is_money: Bool = false }
+// `rounded` has the axes of any pasted columns that were rounded to fit.
+pub data Dataset {
+  frame: Frame,
+  points: List<Point>,
+  names: List<Text>,
+  is_money: Bool = false,
+  rounded: List<Axis> = [],
+}
 
 // A slope in the units that the axes show, which may have different numbers of decimal places.
 fn Dataset.in_units(self, slope: Fraction) -> Fraction {

@@ -1,5 +1,6 @@
 // The last passage, which puts famous data and the reader's own through the same tests.
 import ../chart/cloud { cloud }
+import ../chart/frame { Axis }
 import ../chart/marks { Trend }
 import ../dataset { Dataset }
 import ../paste/paste_dialog { PasteDialog }
@@ -41,6 +42,9 @@ pub view Workbench() {
           <Trend stroke={@loaded.frame.stroke(median)} tone={:median}/>
         }
       </AuditChart>
+      if not @loaded.rounded.is_empty() {
+        <p class="note muted" role="status">{@loaded.rounded.map(rounding_note).join(" ")}</p>
+      }
       <AuditVerdict audit={@results}/>
     }
     view panel() {
@@ -68,4 +72,14 @@ pub view Workbench() {
   if @is_pasting {
     <PasteDialog on.plot={load(value)} on.close={@is_pasting = false}/>
   }
+}
+
+fn rounding_note(axis: Axis) -> Text {
+  kept = if axis.places == 0 {
+    "whole numbers"
+  } else {
+    axis.places.with_noun("decimal", "decimals")
+  }
+
+  "The column “{axis.label}” was rounded to {kept}."
 }

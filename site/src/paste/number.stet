@@ -1,13 +1,10 @@
 // Reads a number as a spreadsheet shows it, without going through a float.
+import big { Integer }
 import unicode
-import ../rules/line { Coordinate }
+import ../rules/fraction { Fraction }
 import ./unit { Unit }
 
-// This leaves a Coordinate room for the margins of a chart.
-pub const max_digits = 9
-
-// The number 12.5 has the digits "125" and one place.
-pub data Number { is_negative: Bool, digits: Text, places: Size, unit: Unit? }
+pub data Number { value: Fraction, unit: Unit? }
 
 pub fn read_number(cell: Str) -> Number? {
   text = unicode.trim(cell).replace("−", "-")
@@ -21,7 +18,9 @@ pub fn read_number(cell: Str) -> Number? {
 
   digits = "0{try without_commas(whole)}{decimals}"
   if not digits.bytes.all(byte => byte.is_digit()) { return none }
-  Number { is_negative: text.starts_with("-"), digits, places: decimals.size, unit }
+  size = try Integer.parse_decimal(digits, max_digits: digits.size)
+  numerator = if text.starts_with("-") { size.neg() } else { size }
+  Number { value: Fraction(numerator, Integer.from_int(10).pow(decimals.size)), unit }
 }
 
 fn cut_unit(text: Str) -> (Str, Unit?) {
@@ -39,13 +38,4 @@ fn without_commas(whole: Str) -> Text? {
   if groups.size > 1 and (groups[0].size is not 1..=3 or whole.starts_with("0")) { return none }
   if groups[1..].any(group => group.size != 3) { return none }
   groups.join("")
-}
-
-// The number on an axis that has this many places, or none if that takes too many digits.
-pub fn Number.coordinate(self, places: Size) -> Coordinate? {
-  require places >= @places
-
-  size = try "{@digits}{"0".repeat(places - @places)}".to_int()
-  if places > max_digits or size >= 10.pow(max_digits) { return none }
-  Coordinate.of(if @is_negative { -size } else { size })
 }

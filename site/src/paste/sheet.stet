@@ -1,11 +1,12 @@
-// Turns cells that were copied from a spreadsheet into a dataset. No row is ever dropped or
-// rounded.
+// Turns cells that were copied from a spreadsheet into a dataset. No row is ever dropped, and the
+// dataset lists any column that had to be rounded.
 import csv
 import unicode
 import ../chart/frame { Axis, Frame }
 import ../dataset { Dataset }
-import ../rules/line { Coordinate, Point, max_points }
-import ./number { max_digits, read_number }
+import ../rules/line { Point, max_points }
+import ./number { read_number }
+import ./rounding { Column, fit_column, max_digits }
 import ./unit { find_clash }
 
 // The median line weighs every pair at each move of a point, which gets slow with more than this.
@@ -44,11 +45,18 @@ pub fn read_sheet(text: Str, answer: FirstRow? = none) -> Dataset fails Unreadab
     fail Unreadable { reason: "That’s {entries.size} rows, and the chart takes up to {max_rows}." }
   }
 
-  (across, xs) = read_column(headings.across, entries.map(entry => entry.across))
-  (up, ys) = read_column(headings.up, entries.map(entry => entry.up))
+  xs = read_column(headings.across, entries.map(entry => entry.across))
+  ys = read_column(headings.up, entries.map(entry => entry.up))
+  across = Axis.around(xs.coordinates, headings.across, xs.places)
+  up = Axis.around(ys.coordinates, headings.up, ys.places)
+
+  var rounded = List<Axis>()
+  if xs.is_rounded { rounded.push(across) }
+  if ys.is_rounded { rounded.push(up) }
   Dataset {
     frame: Frame { across, up },
-    points: List.filled_by(entries.size, i => Point { x: xs[i], y: ys[i] }),
+    rounded,
+    points: List.filled_by(entries.size, i => Point { x: xs.coordinates[i], y: ys.coordinates[i] }),
     names: List.filled_by(entries.size, i => if entries[i].name.is_empty() {
       "Point {i + 1}"
     } else {
@@ -184,7 +192,7 @@ fn entry_of(row: [Text], width: Size, separator: csv.Separator) -> Entry fails U
   }
 }
 
-fn read_column(label: Str, cells: [Text]) -> (Axis, List<Coordinate>) fails Unreadable {
+fn read_column(label: Str, cells: [Text]) -> Column fails Unreadable {
   numbers = cells.map(cell => read_number(cell) else fail not_a_number(cell))
   if find_clash(numbers.map(number => number.unit)) is some((first, second)) {
     fail Unreadable {
@@ -192,12 +200,14 @@ fn read_column(label: Str, cells: [Text]) -> (Axis, List<Coordinate>) fails Unre
     }
   }
 
-  places = numbers.map(number => number.places).max() else 0
-  coordinates = numbers.map(number => number.coordinate(places) else fail Unreadable {
-    reason: "The column “{label}” needs more than {max_digits} digits. Round it, or change its unit.",
-  })
-
-  (Axis.around(coordinates, label, places), coordinates)
+  fit_column(numbers.map(number => number.value)) catch misfit {
+    fail Unreadable {
+      reason: match misfit {
+        :too_large => "The column “{label}” needs more than {max_digits} digits, even as whole numbers. Change its unit."
+        :too_close => "The numbers in the column “{label}” differ, but would all be the same once rounded to {max_digits} digits. Subtract what they share, or change their unit."
+      },
+    }
+  }
 }
 
 fn not_a_number(cell: Str) -> Unreadable {

@@ -51,7 +51,8 @@ expect refusal("#DIV/0!\tn/a\n3\t4").starts_with("“#DIV/0!” isn’t a number
 expect refusal("1, oops\n3, 4").starts_with("“oops” isn’t a number")
 expect refusal("1,5;2,5\n3;4").starts_with("“1,5” isn’t a number")
 expect refusal("1, 2\n\"3, 4").contains("quotation marks")
-expect refusal("1, 0.000001\n2, 1000").starts_with("The column “Up” needs more than 9 digits")
+expect refusal("1, 1000000000").starts_with("The column “Up” needs more than 9 digits")
+expect refusal("99999999999999999999999, 1").starts_with("The column “Across” needs more than 9")
 expect refusal("1, 2\n".repeat(100)) == ""
 expect refusal("1, 2\n".repeat(101)).starts_with("That’s 101 rows")
 expect refusal("2026, 2027\n" + "1, 2\n".repeat(100), :point).starts_with("That’s 101 rows")
@@ -66,6 +67,33 @@ test "a column that mixes units is refused, with two cells that disagree" {
 
 test "the signs in headings and names aren't units of a column" {
   expect read_sheet("Deal\tAds in €\t%\n5%\t$1\t2\n£5\t3\t4").points == points_at([(1, 2), (3, 4)])
+}
+
+// The coordinates and places of an upward column, and whether it's said to be rounded.
+fn plotted(cells: [Str]) -> (List<Int>, Int, Bool) {
+  found = read_sheet(cells.map(cell => "1\t{cell}").join("\n"))
+  expect found.rounded.all(axis => axis == found.frame.up)
+  (found.points.map(point => Int(point.y)), found.frame.up.places, not found.rounded.is_empty())
+}
+
+test plotted {
+  ["1.333333333333", "2.666666666667", "3"] => ([133_333_333, 266_666_667, 300_000_000], 8, true)
+  ["0.3333333333333", "-0.0000000005"]      => ([333_333_333, -1], 9, true)
+  ["1.000000005", "-1.000000005"]           => ([100_000_001, -100_000_001], 8, true)
+  ["100000000", "0.4999999999999999999999"] => ([100_000_000, 0], 0, true)
+  ["9.999999995", "1"]                      => ([100_000_000, 10_000_000], 7, true)
+  ["999999999.4", "5", "7"]                 => ([999_999_999, 5, 7], 0, true)
+  ["0.000001", "1000"]                      => ([0, 100_000_000], 5, true)
+  ["10,000,000", "0.25"]                    => ([100_000_000, 3], 1, true)
+  ["9,999,999.99", "0.250000000000"]        => ([999_999_999, 25], 2, false)
+  ["1.00000000001", "+01.000000000010"]     => ([100_000_000, 100_000_000], 8, true)
+}
+
+test "a column is refused if rounding can't make it fit, or would flatten it" {
+  expect refusal("1\t999999999.5\n2\t5\n3\t7").contains("even as whole numbers")
+  expect refusal("1.00000000001\t1\n1.00000000002\t2\n1.00000000003\t4")
+    .starts_with("The numbers in the column “Across” differ, but would all be the same")
+  expect refusal("1\t0.0000000001\n2\t-0.0000000001").contains("“Up” differ")
 }
 
 test "one column of amounts isn't cut in two at its thousands" {
@@ -265,6 +293,7 @@ test "no row is dropped or rounded, however the sheet is written" (
   expect across.label == (layout.headings?.across else "Across")
   expect up.label == (layout.headings?.up else "Up")
   expect found.points.size == rows.size and found.names.size == rows.size
+  expect found.rounded.is_empty()
   for at, row in rows {
     expect is_exactly(found.points[at].x, across, row.x.digits, x_places)
     expect is_exactly(found.points[at].y, up, row.y.digits, y_places)
@@ -273,7 +302,13 @@ test "no row is dropped or rounded, however the sheet is written" (
   }
 }
 
-test "a column is exact if it fits nine digits, and is refused if not" (
+// Rounds digits / 10^places as it's taught at school, by the first digit that's dropped.
+fn rounded_by_hand(digits: Int, places: Size, kept: Size) -> i128 {
+  with_one_more = i128(digits).abs() * 10.pow(kept + 1) / 10.pow(places)
+  (with_one_more / 10 + (if with_one_more % 10 >= 5 { 1 } else { 0 })) * digits.sign()
+}
+
+test "a column is exact if it fits nine digits, and is said to be rounded if not" (
   a: (i32, UpToTwelve),
   b: (i32, UpToTwelve),
   style: Style,
@@ -290,9 +325,25 @@ test "a column is exact if it fits nine digits, and is refused if not" (
     found = read_sheet(text)
     expect is_exactly(found.points[0].y, found.frame.up, a.0, a.1)
     expect is_exactly(found.points[1].y, found.frame.up, b.0, b.1)
-  } else {
-    expect refusal(text).contains("more than 9 digits")
+    expect found.rounded.is_empty()
+    return
   }
+
+  for kept in reverse 0..10 {
+    ys = numbers.map(((digits, places)) => rounded_by_hand(digits, places, kept))
+    if ys.any(y => y.abs() > 999_999_999) { continue }
+    if ys[0] == ys[1] and i128(a.0) * 10.pow(b.1) != i128(b.0) * 10.pow(a.1) {
+      expect refusal(text).contains("would all be the same")
+    } else {
+      found = read_sheet(text)
+      expect found.points.map(point => i128(point.y)) == ys
+      expect found.frame.up.places == kept and found.rounded == [found.frame.up]
+    }
+
+    return
+  }
+
+  expect refusal(text).contains("more than 9 digits")
 }
 
 test "headings and blank rows don't count toward the hundred" (layout: Layout, row: DrawnRow) {

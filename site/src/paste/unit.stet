@@ -15,7 +15,10 @@ table can_share(first: Unit?, second: Unit?) -> Bool {
 }
 
 spec fn is_mixed(units: [Unit?]) -> Bool {
-  has_two_signs = any a in units { any b in units { a is not none and b is not none and a != b } }
+  has_two_signs = any a in units {
+    any b in units { a is not none and b is not none and a != b }
+  }
+
   has_two_signs or (units.has(:percent) and any unit in units { unit != :percent })
 }
 

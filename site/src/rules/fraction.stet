@@ -72,6 +72,14 @@ pub fn Fraction.rounded(self, places: Size) -> Integer {
   scaled.div_rounded(@denominator, :half_up) else panic("a denominator isn't zero")
 }
 
+// Whether rounding to this many decimal places leaves the number as it is.
+pub fn Fraction.is_exact_to(self, places: Size) -> Bool {
+  claim result == (@rounded(places).value() * @bottom() == @top() * big.power(10, places))
+
+  scaled = @numerator.mul(Integer.from_int(10).pow(places))
+  @rounded(places).mul(@denominator).compare(scaled) == 0
+}
+
 // Rounding can make two numbers look equal, but it never makes the larger look smaller.
 pub proof fn rounding_keeps_order(a: Fraction, b: Fraction, places: Size) {
   claim if a.rounded(places).value() < b.rounded(places).value() { is_less(a, b) }

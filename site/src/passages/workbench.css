@@ -1,0 +1,1 @@
+.note { font-size: 0.85rem; overflow-wrap: anywhere }
