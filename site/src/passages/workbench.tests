@@ -255,3 +255,11 @@ test "the note gives each rounded column its own decimals" {
     "The column “Across” was rounded to 1 decimal. The column “Up” was rounded to whole numbers.",
   ]
 }
+
+test "the dialog says that a period marks decimals, and reads it so" {
+  tab = open_tab("/")
+  plot(tab, "0\t0\n1\t1.200")
+  expect readings(tab, "#workbench")[0] == "1.20"
+  tab.click("Paste your own…")
+  expect tab.has_text(css("dialog"), "A period marks decimals")
+}

@@ -40,8 +40,8 @@ pub view PasteDialog(on.plot: Dataset, on.close) {
       </label>
       <p class="muted">
         "Paste two columns: across, and then up. If there are three, the first names the points, "
-        "even if it holds numbers. A row of headings is welcome. Up to {max_rows} rows, which never "
-        "leave this page."
+        "even if it holds numbers. A row of headings is welcome. A period marks decimals, as in "
+        "1,234.5. Up to {max_rows} rows, which never leave this page."
       </p>
       if @problem is some(:refused(reason)) { <p class="alert danger" role="alert">{reason}</p> }
       if @problem is some(:asking(question)) {
