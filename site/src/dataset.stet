@@ -23,6 +23,11 @@ pub fn Dataset.slope_text(self, slope: Fraction, min_places: Size = 0) -> Text {
   if @is_money { dollars(shown, max(min_places, 2)) } else { with_enough_places(shown, min_places) }
 }
 
+// Whether a slope isn't zero, but would be shown as $0.00.
+pub fn Dataset.is_under_a_cent(self, slope: Fraction) -> Bool {
+  @is_money and slope.sign() != 0 and @in_units(slope).rounded(2).is_zero()
+}
+
 // A slope, with enough places to tell it from the other one and from zero.
 pub fn Dataset.slope_beside(self, slope: Fraction, other: Fraction) -> Text {
   gap = slope.minus(other)

@@ -71,6 +71,7 @@ view Change(audit: Audit, at: Size, share: F64) {
 
 fn change_text(audit: Audit, at: Size) -> Text? {
   change = swing(try audit.line, try audit.refits[at].line)
+  if audit.dataset.is_under_a_cent(change) { return "under 1¢" }
   sign = if change.sign() < 0 { "−" } else if change.sign() > 0 { "+" } else { "" }
   "{sign}{audit.dataset.slope_text(change.abs())}"
 }

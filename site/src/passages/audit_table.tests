@@ -1,8 +1,20 @@
 import test_tabs { BrowserTab, css, in_row, open_tab, wait }
-import ../story { month_names }
+import ../dataset { Dataset }
+import ../rules/line { Point }
+import ../story { month_names, wide_frame }
 import ./helpers { drag_to, five_shops, handle_of, plot, readings }
 
 with test_tabs
+
+// The slope through these three is exactly zero, and is still zero without the middle one.
+fn changes_in_money(peak: Int) -> List<Text?> {
+  points = [Point { x: 0, y: 0 }, Point { x: 1000, y: peak }, Point { x: 2000, y: 0 }]
+  audit = Audit(Dataset { frame: wide_frame, points, names: [], is_money: true })
+  List.filled_by(3, at => change_text(audit, at))
+}
+
+expect changes_in_money(4) == ["under 1¢", "$0.00", "under 1¢"]
+expect changes_in_money(5) == ["−$0.01", "$0.00", "+$0.01"]
 
 data Shop { name: Text, x: Int, y: Int }
 

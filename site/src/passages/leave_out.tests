@@ -11,10 +11,10 @@ test "the table has the slope without each month, and December is named" {
     "March −$0.06 −$0.01",
     "April −$0.03 +$0.02",
     "May −$0.06 −$0.02",
-    "June −$0.05 −$0.00",
-    "July −$0.04 +$0.00",
+    "June −$0.05 under 1¢",
+    "July −$0.04 under 1¢",
     "August −$0.06 −$0.01",
-    "September −$0.05 −$0.00",
+    "September −$0.05 under 1¢",
     "October −$0.05 −$0.01",
     "November −$0.09 −$0.04",
     "December $0.62 +$0.66",
