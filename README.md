@@ -114,6 +114,7 @@ The tests show 100 rows of nine digits, whole or as decimals, and drag them to t
 - Ditto marks are refused. A quoted cell may have several lines, but is refused if it seems to hold
   a row of numbers, or both begins and ends with a separator or a line break.
 - A slope is shown to the cent or to three digits, and in a verdict to as many as show its change.
+- A point that's left out is a dashed ring, which is orange only if the point matters most.
 - Moving a point while the dots are gliding sends the others straight to where they were going.
 - The trail on the map keeps the reader's last 800 moves.
 

@@ -39,17 +39,32 @@ svg {
 
 .grid { stroke: var(--rule); stroke-width: 0.75 }
 
-.tag {
+.tag, .name {
   position: absolute;
-  max-width: 100%;
   overflow: hidden;
   text-overflow: ellipsis;
-  margin-top: -1.1rem;
-  padding: 0.1rem 0.45rem;
   border-radius: 0.3rem;
-  background: var(--foreground);
-  color: var(--background);
   font-weight: 600;
   white-space: nowrap;
   pointer-events: none;
 }
+
+.tag {
+  max-width: 100%;
+  margin-top: -1.1rem;
+  padding: 0.1rem 0.45rem;
+  background: var(--foreground);
+  color: var(--background);
+}
+
+.tag.below { margin-top: 1.1rem; transform: translateY(100%) }
+
+.name {
+  max-width: calc(50% - 0.9rem);
+  padding: 0 0.2rem;
+  translate: 0.9rem -50%;
+  background: color-mix(in srgb, var(--paper) 75%, transparent);
+  color: var(--tone);
+}
+
+.name.leftward { translate: calc(-100% - 0.9rem) -50% }

@@ -40,15 +40,28 @@ view Grid(frame: Frame) {
   </g>
 }
 
-// A few words above a spot. They slide inward as it nears a side, so as to stay over the chart.
-pub view Tag(frame: Frame, spot: Spot, text: Str) {
+// A few words above or below a spot. They slide inward as it nears a side, to stay over the chart.
+pub view Tag(frame: Frame, spot: Spot, text: Str, is_below: Bool = false) {
   across = spot.x / width * 100.0
 
   <span
     class="tag"
+    class.below={is_below}
     style.left="{across}%"
     style.top="{spot.y / frame.height * 100.0}%"
     style.translate="{-across}% -100%"
+  >
+    {text}
+  </span>
+}
+
+// A name in orange beside a spot, on the side that has more room.
+pub view Name(frame: Frame, spot: Spot, text: Str) {
+  <span
+    class="name yours"
+    class.leftward={spot.x > width / 2.0}
+    style.left="{spot.x / width * 100.0}%"
+    style.top="{spot.y / frame.height * 100.0}%"
   >
     {text}
   </span>

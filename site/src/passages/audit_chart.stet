@@ -1,5 +1,5 @@
 // The results of the influence test, as a drawing and as a sentence.
-import ../chart/chart { Chart, Tag }
+import ../chart/chart { Chart, Name, Tag }
 import ../chart/marks { Dots, Squares, Trend }
 import ../chart/point_handles { Move, PointHandles }
 import ../dataset { Dataset }
@@ -12,15 +12,25 @@ import ./passage { Verdict }
 // Any children are drawn between the lines and the dots.
 pub view AuditChart(audit: Audit, left_out: Size?, on.move: Move, children: view() = view() {}) {
   (frame, points, names) = (audit.dataset.frame, audit.dataset.points, audit.dataset.names)
+  named: Size? = if audit.leaders[..] is [only] and left_out != only { only } else { none }
 
   <Chart frame={frame} label="The best line, refitted without each point">
     <Refits audit={audit} left_out={left_out}/>
     children()
     <Dots frame={frame} points={audit.showing(left_out).kept}/>
+
+    // These go over all the dots, so that a near neighbor can't hide one.
+    for at in audit.leaders if left_out != at {
+      spot = frame.spot(points[at])
+      <circle class="leader yours" cx={spot.x} cy={spot.y} r="7.5"/>
+    }
     view overlay() {
       <PointHandles frame={frame} points={points} names={names} on.move={on.move(value)}/>
+      if named is some(at) { <Name frame={frame} spot={frame.spot(points[at])} text={names[at]}/> }
       if left_out is some(at) {
-        <Tag frame={frame} spot={frame.spot(points[at])} text="Without {names[at]}"/>
+        // The tag keeps to the far side from the named point, so as not to cover it.
+        is_below = named is some(leader) and points[at].y < points[leader].y
+        <Tag frame={frame} spot={frame.spot(points[at])} text="Without {names[at]}" is_below={is_below}/>
       }
     }
   </Chart>
@@ -44,7 +54,7 @@ view Refits(audit: Audit, left_out: Size?) {
   if left_out is some(at) {
     if audit.line is some(line) { <Trend stroke={frame.stroke(line)} tone={:ghost}/> }
     spot = frame.spot(audit.dataset.points[at])
-    <circle class="left-out yours" cx={spot.x} cy={spot.y} r="8"/>
+    <circle class="left-out {if audit.leaders.has(at) { "yours" } else { "ghost" }}" cx={spot.x} cy={spot.y} r="8"/>
   }
 }
 

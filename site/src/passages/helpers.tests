@@ -1,6 +1,6 @@
 // Reads back what a passage shows. The figures that the passages' tests expect were worked out
 // separately, with exact fractions and the textbook formulas.
-import test_tabs { BrowserTab, css }
+import test_tabs { BoundingBox, BrowserTab, css }
 
 pub fn readings(tab: BrowserTab, passage: Str) -> List<Text> { tab.texts(css("{passage} dd")) }
 
@@ -34,6 +34,20 @@ pub fn drag_to(tab: BrowserTab, handle: Str, passage: Str, x: F64, y: F64) {
 }
 
 pub fn handle_of(passage: Str, name: Str) -> Text { css("{passage} [aria-label='Move {name}']") }
+
+// The points whose handles have an orange mark at their middle. There mustn't be any other mark.
+pub fn orange_among(tab: BrowserTab, passage: Str, names: [Text]) -> List<Text> {
+  marks = tab.bounding_boxes(css("{passage} circle.yours")).map(middle_of)
+  found = names.filter(name => {
+    (x, y) = middle_of(tab.bounding_box(handle_of(passage, name)))
+    marks.any(mark => (mark.0 - x).hypot(mark.1 - y) < 1.0)
+  })
+
+  expect found.size == marks.size
+  found
+}
+
+pub fn middle_of(box: BoundingBox) -> (F64, F64) { (box.x + box.width / 2.0, box.y + box.height / 2.0) }
 
 // Moves a handle to the left edge of its chart, by the keyboard.
 pub fn push_left(tab: BrowserTab, handle: Str) {

@@ -1,5 +1,7 @@
 import test_tabs { css, open_tab, wait }
-import ./helpers { box_of, drag_to, ends_of, grabbed_at, handle_of, measure, push_left, verdict }
+import ./helpers {
+  box_of, drag_to, ends_of, grabbed_at, handle_of, measure, orange_among, push_left, verdict,
+}
 
 with test_tabs
 
@@ -85,4 +87,28 @@ test "on a phone, pressing January doesn't take hold of March" {
   tab = open_tab("/")
   tab.resize(360, 800)
   expect grabbed_at(tab, "#leave-out", "January") == "Move January"
+}
+
+test "the month that the verdict names is orange and named on the chart, even during a drag" {
+  tab = open_tab("/")
+  tab.resize(1280, 8000)
+  expect orange_among(tab, "#leave-out", month_names) == ["December"]
+  expect tab.texts(css("#leave-out .plot .name")) == ["December"]
+
+  tab.hover(handle_of("#leave-out", "December"))
+  tab.pointer_down()
+  tab.point_at(css("#leave-out .plot > svg"), 180.0, 315.0)
+  expect verdict(tab, "#leave-out").contains("most on February.")
+  expect orange_among(tab, "#leave-out", month_names) == ["February"]
+  expect tab.texts(css("#leave-out .plot .name")) == ["February"]
+}
+
+test "whichever month is left out, December alone is orange, and is named once" {
+  set_time_limit(2m)
+  tab = open_tab("/")
+  for (month, words) in [("May", "December, Without May"), ("December", "Without December")] {
+    tab.click("Leave out {month}")
+    expect orange_among(tab, "#leave-out", month_names) == ["December"]
+    expect tab.texts(css("#leave-out .plot > span")).join(", ") == words
+  }
 }

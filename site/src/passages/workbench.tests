@@ -1,5 +1,8 @@
 import test_tabs { css, open_tab, wait }
-import ./helpers { cell_of, cells_field, drag_to, ends_of, handle_of, plot, readings, verdict }
+import ./helpers {
+  cell_of, cells_field, drag_to, ends_of, five_shops, handle_of, orange_among, plot, readings,
+  verdict,
+}
 
 with test_tabs
 
@@ -99,6 +102,7 @@ test "one point, a column and a perfect line each get their own explanation" {
   plot(tab, "2.5, 1\n2.5, 4\n2.50, 9")
   expect verdict(tab, "#workbench").contains("Every point has the same horizontal position, 2.5.")
   expect readings(tab, "#workbench") == ["None", "None", "None"]
+  expect tab.count(css("#workbench circle.yours")) == 0
   plot(tab, "0.1, 0.3\n0.2, 0.6\n0.7, 2.1")
   expect verdict(tab, "#workbench").starts_with("No one point matters.")
 }
@@ -226,7 +230,7 @@ test "a currency's sign may be on one row alone, beside a column of percentages"
   tab = open_tab("/")
   plot(tab, "$1\t50%\n2\t60%\n3\t70%")
   expect readings(tab, "#workbench") == ["10.0", "40.0", "10.0"]
-  expect tab.count(css("#workbench .note")) == 0
+  expect tab.count(css("#workbench .note, #workbench circle.yours, #workbench .plot .name")) == 0
 }
 
 test "a note names a rounded column for as long as its points are shown" {
@@ -262,4 +266,45 @@ test "the dialog says that a period marks decimals, and reads it so" {
   expect readings(tab, "#workbench")[0] == "1.20"
   tab.click("Paste your own…")
   expect tab.has_text(css("dialog"), "A period marks decimals")
+}
+
+test "London alone is orange, with its name beside it" {
+  tab = open_tab("/")
+  tab.resize(each(360, 1280), 900)
+  plot(tab, five_shops)
+  expect verdict(tab, "#workbench")
+    .ends_with("London. Without it, the slope moves from 0.0150 to 1.35.")
+  expect orange_among(tab, "#workbench", ["Leeds", "Bath", "York", "Hull", "London"]) == ["London"]
+  expect tab.texts(css("#workbench .plot .name")) == ["London"]
+  (name, dot) =
+    (tab.bounding_box(css("#workbench .plot .name")), tab.bounding_box(css("#workbench .leader")))
+  expect 0.0 < dot.x - name.x - name.width < 16.0 and (dot.y - name.y).abs() < 8.0
+}
+
+test "points that tie are all orange, and none is named on the chart" {
+  tab = open_tab("/")
+  plot(tab, "1\t1\n2\t5\n3\t3")
+  expect readings(tab, "#workbench")[0] == "1.00"
+  expect tab.texts(css("#workbench .change.yours")) == ["−3.00", "+3.00"]
+  expect orange_among(tab, "#workbench", ["Point 1", "Point 2", "Point 3"])
+    == ["Point 1", "Point 3"]
+  expect tab.count(css("#workbench .plot .name")) == 0
+
+  tab.click("Leave out Point 1")
+  expect orange_among(tab, "#workbench", ["Point 1", "Point 2", "Point 3"])
+    == ["Point 1", "Point 3"]
+  expect tab.count(css("#workbench .plot .name")) == 0
+}
+
+test "the tag on a point that's left out doesn't cover the name" {
+  set_time_limit(2m)
+  tab = open_tab("/")
+  tab.resize(360, 800)
+  plot(tab, "50, 0\n51, 40\n52, 50\n53, 60\n54, 100\n60, 50")
+  for number in 1..=5 {
+    tab.click("Leave out Point {number}")
+    (name, tag) =
+      (tab.bounding_box(css("#workbench .plot .name")), tab.bounding_box(css("#workbench .tag")))
+    expect tag.y + tag.height < name.y or name.y + name.height < tag.y
+  }
 }
