@@ -30,8 +30,9 @@
 
 .plot { grid-area: plot; position: relative }
 
-svg {
+.plot > svg {
   display: block;
+  overflow: visible;
   width: 100%;
   background: var(--paper);
   box-shadow: 0 0 0 1px var(--rule), 0 12px 32px -18px #0005;

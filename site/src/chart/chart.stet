@@ -1,8 +1,15 @@
 // A chart's grid and axes. Its words are HTML and not SVG, so they stay readable when it shrinks.
 import ./frame { Frame, Spot, width }
 
-// The children are drawn in the frame's drawing units. `overlay` is for handles and tags.
-pub view Chart(frame: Frame, label: Str, children: view(), overlay: view() = view() {}) {
+// The children are drawn in the frame's drawing units, and are cut off at its edge. `marks` go over
+// them, and show whole even on the edge. `overlay` is for handles and tags.
+pub view Chart(
+  frame: Frame,
+  label: Str,
+  children: view(),
+  marks: view() = view() {},
+  overlay: view() = view() {},
+) {
   <div class="chart">
     <div class="title up">"↑ {frame.up.label}"</div>
     <div class="ticks up" aria-hidden="true">
@@ -10,8 +17,11 @@ pub view Chart(frame: Frame, label: Str, children: view(), overlay: view() = vie
     </div>
     <div class="plot">
       <svg viewBox="0 0 {width} {frame.height}" role="img" aria-label={label}>
-        <Grid frame={frame}/>
-        children()
+        <svg width={width} height={frame.height}>
+          <Grid frame={frame}/>
+          children()
+        </svg>
+        marks()
       </svg>
       overlay()
     </div>

@@ -32,11 +32,15 @@ pub data Square { x: F64, y: F64, side: F64 }
 
 // An axis that has round ticks, and room for all these coordinates.
 pub fn Axis.around(coordinates: [Coordinate], label: Str, places: Size) -> Axis {
+  claim every coordinate in coordinates { result.low <= coordinate <= result.high }
+  claim if coordinates.all(coordinate => coordinate >= 0) { result.low >= 0 }
+
   (least, most) = (coordinates.min() else 0, coordinates.max() else 0)
   span = if most > least { most - least } else { most.abs() }
   step = round_step(span.ceil_div(5))
   margin = step.ceil_div(4)
-  low = (least - margin).floor_div(step) * step
+  start = if least >= 0 { max(least - margin, 0) } else { least - margin }
+  low = start.floor_div(step) * step
   Axis { label, low, high: low + (most + margin - low).ceil_div(step) * step, step, places }
 }
 

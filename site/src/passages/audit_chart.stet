@@ -1,6 +1,6 @@
 // The results of the influence test, as a drawing and as a sentence.
 import ../chart/chart { Chart, Name, Tag }
-import ../chart/marks { Dots, Squares, Trend }
+import ../chart/marks { Dots, Squares, Tone, Trend }
 import ../chart/point_handles { Move, PointHandles }
 import ../dataset { Dataset }
 import ../rules/influence { Refit }
@@ -17,20 +17,21 @@ pub view AuditChart(audit: Audit, left_out: Size?, on.move: Move, children: view
   <Chart frame={frame} label="The best line, refitted without each point">
     <Refits audit={audit} left_out={left_out}/>
     children()
-    <Dots frame={frame} points={audit.showing(left_out).kept}/>
-
-    // These go over all the dots, so that a near neighbor can't hide one.
-    for at in audit.leaders if left_out != at {
-      spot = frame.spot(points[at])
-      <circle class="leader yours" cx={spot.x} cy={spot.y} r="7.5"/>
-    }
+    view marks() { <Marks audit={audit} left_out={left_out}/> }
     view overlay() {
       <PointHandles frame={frame} points={points} names={names} on.move={on.move(value)}/>
-      if named is some(at) { <Name frame={frame} spot={frame.spot(points[at])} text={names[at]}/> }
+      if named is some(at) {
+        <Name frame={frame} spot={frame.spot(points[at])} text={names[at]}/>
+      }
       if left_out is some(at) {
         // The tag keeps to the far side from the named point, so as not to cover it.
         is_below = named is some(leader) and points[at].y < points[leader].y
-        <Tag frame={frame} spot={frame.spot(points[at])} text="Without {names[at]}" is_below={is_below}/>
+        <Tag
+          frame={frame}
+          spot={frame.spot(points[at])}
+          text="Without {names[at]}"
+          is_below={is_below}
+        />
       }
     }
   </Chart>
@@ -51,10 +52,23 @@ view Refits(audit: Audit, left_out: Size?) {
     <Squares frame={frame} points={shown.kept} stroke={frame.stroke(line)} tone={:best}/>
     <Trend stroke={frame.stroke(line)} tone={:best}/>
   }
+  if left_out is not none and audit.line is some(line) {
+    <Trend stroke={frame.stroke(line)} tone={:ghost}/>
+  }
+}
+
+// Draws the points. Those that matter most go on top, so that a near neighbor can't hide one.
+view Marks(audit: Audit, left_out: Size?) {
+  (frame, points) = (audit.dataset.frame, audit.dataset.points)
+
   if left_out is some(at) {
-    if audit.line is some(line) { <Trend stroke={frame.stroke(line)} tone={:ghost}/> }
-    spot = frame.spot(audit.dataset.points[at])
-    <circle class="left-out {if audit.leaders.has(at) { "yours" } else { "ghost" }}" cx={spot.x} cy={spot.y} r="8"/>
+    (spot, tone) = (frame.spot(points[at]), if audit.leaders.has(at) { Tone.yours } else { :ghost })
+    <circle class="left-out {tone.name}" cx={spot.x} cy={spot.y} r="8"/>
+  }
+  <Dots frame={frame} points={audit.showing(left_out).kept}/>
+  for at in audit.leaders if left_out != at {
+    spot = frame.spot(points[at])
+    <circle class="leader yours" cx={spot.x} cy={spot.y} r="7.5"/>
   }
 }
 

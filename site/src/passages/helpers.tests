@@ -47,7 +47,9 @@ pub fn orange_among(tab: BrowserTab, passage: Str, names: [Text]) -> List<Text> 
   found
 }
 
-pub fn middle_of(box: BoundingBox) -> (F64, F64) { (box.x + box.width / 2.0, box.y + box.height / 2.0) }
+pub fn middle_of(box: BoundingBox) -> (F64, F64) {
+  (box.x + box.width / 2.0, box.y + box.height / 2.0)
+}
 
 // Moves a handle to the left edge of its chart, by the keyboard.
 pub fn push_left(tab: BrowserTab, handle: Str) {

@@ -144,7 +144,14 @@ test "every row becomes its own point, inside a chart of a few ticks" (rows: Lis
   found = read_sheet(text, :point)
   (across, up) = (found.frame.across, found.frame.up)
   expect found.points == points
-  expect points.all(point => across.low < point.x < across.high and up.low < point.y < up.high)
+  for (axis, values) in [
+    (across, points.map(point => point.x)),
+    (up, points.map(point => point.y)),
+  ] {
+    expect values.all(value => axis.low < value < axis.high or (value == 0 and axis.low == 0))
+    expect (axis.low < 0) == values.any(value => value < 0)
+  }
+
   expect across.ticks().size <= 9 and across.ticks().last() == Int(across.high)
 }
 
