@@ -13,7 +13,7 @@ pub view Chart(
   <div class="chart">
     <div class="title up">"↑ {frame.up.label}"</div>
     <div class="ticks up" aria-hidden="true">
-      for tick in frame.up.ticks() { <span>{frame.up.number(tick)}</span> }
+      for number in frame.up.numbers() { <span>{number}</span> }
     </div>
     <div class="plot">
       <svg viewBox="0 0 {width} {frame.height}" role="img" aria-label={label}>
@@ -25,7 +25,7 @@ pub view Chart(
       </svg>
       overlay()
     </div>
-    numbers = frame.across.ticks().map(tick => frame.across.number(tick))
+    numbers = frame.across.numbers()
     <div
       class="ticks across"
       class.crowded={numbers.any(number => number.char_count() > 4)}

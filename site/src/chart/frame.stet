@@ -61,17 +61,28 @@ pub fn Axis.unit(self) -> Fraction { ratio(1, 10.pow(@places)) }
 
 // The number that a coordinate stands for, with no needless zeros.
 pub fn Axis.number(self, coordinate: Int) -> Text {
+  @written(coordinate, @needs_commas(coordinate))
+}
+
+// Four digits may well be a year, which takes no comma.
+fn Axis.needs_commas(self, coordinate: Int) -> Bool { coordinate.abs() >= 10_000 * 10.pow(@places) }
+
+fn Axis.written(self, coordinate: Int, has_commas: Bool) -> Text {
   var places = @places
   while places > 0 and coordinate % 10.pow(@places - places + 1) == 0 { places -= 1 }
 
   text = ratio(coordinate, 1).times(@unit()).to_fixed(places)
-
-  // Four digits may well be a year, which takes no comma.
-  if coordinate.abs() < 10_000 * 10.pow(@places) { text.replace(",", "") } else { text }
+  if has_commas { text } else { text.replace(",", "") }
 }
 
 pub fn Axis.ticks(self) -> List<Int> {
   List.filled_by((@high - @low) / @step + 1, i => @low + i * @step)
+}
+
+// The number at each tick. If one of them marks its thousands, they all do.
+pub fn Axis.numbers(self) -> List<Text> {
+  has_commas = @needs_commas(@low) or @needs_commas(@high)
+  @ticks().map(tick => @written(tick, has_commas))
 }
 
 // How far along the axis a coordinate is, from 0 to 1.

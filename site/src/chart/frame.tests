@@ -10,6 +10,17 @@ expect sample.spot(Point { x: 50, y: 1060 }) == Spot { x: 300.0, y: 360.0 }
 expect sample.point_at(Spot { x: 300.9, y: 360.9 }) == Point { x: 50, y: 1060 }
 expect sample.point_at(Spot { x: -50.0, y: -50.0 }) == Point { x: -100, y: 1240 }
 
+fn numbers_around(least: Coordinate, most: Coordinate) -> Text {
+  Axis.around([least, most], "Sales", 0).numbers().join(" ")
+}
+
+test numbers_around {
+  5200, 11_000   => "4,000 6,000 8,000 10,000 12,000"
+  -11_000, -5200 => "−12,000 −10,000 −8,000 −6,000 −4,000"
+  1000, 30_000   => "0 10,000 20,000 30,000 40,000"
+  2019, 2026     => "2018 2020 2022 2024 2026 2028"
+}
+
 test "a square stands on its miss, and turns inward at the chart's edge" {
   level = Stroke { left: 200.0, right: 200.0 }
   expect level.square_to(Spot { x: 300.0, y: 150.0 }) == Square { x: 250.0, y: 150.0, side: 50.0 }
