@@ -11,22 +11,17 @@
 .title.up { grid-area: up-title; margin-bottom: 0.25rem }
 .title.across { grid-area: across-title; text-align: right }
 
-/* Each number has no size along its axis, so that it's centered on its grid line. */
+/* Each number's box has no size along its axis, so that it's centered on its grid line. */
 .ticks { display: flex; justify-content: space-between; white-space: nowrap }
-.ticks span { display: flex }
+.ticks div { display: flex }
 .ticks.up { grid-area: up; flex-direction: column-reverse }
-.ticks.up span { height: 0; align-items: center; justify-content: end }
+.ticks.up div { height: 0; align-items: center; justify-content: end }
 .ticks.across { grid-area: across }
-.ticks.across span { width: 0; justify-content: center }
+.ticks.across div { width: 0; justify-content: center }
 
-/* Long numbers are thinned out, down to the two ends on a phone. */
-.ticks.crowded span:first-child { justify-content: start }
-.ticks.crowded span:last-child { justify-content: end }
-.crowded span:is(:nth-child(even), :nth-last-child(2)):not(:first-child, :last-child) { visibility: hidden }
-
-@media (width < 36rem) {
-  .crowded span:not(:first-child, :last-child) { visibility: hidden }
-}
+/* The end numbers may reach a little way into the page's margins, and long ones are given room. */
+.ticks.up { min-width: calc(var(--first-number) / 2 - 1.25rem) }
+.chart { padding-right: calc(var(--last-number) / 2 - 0.75rem) }
 
 .plot { grid-area: plot; position: relative }
 

@@ -10,10 +10,16 @@ pub view Chart(
   marks: view() = view() {},
   overlay: view() = view() {},
 ) {
-  <div class="chart">
+  live numbers = frame.across.thinned_numbers()
+
+  <div
+    class="chart"
+    style.--first-number="{@numbers[0]?.char_count() else 0}ch"
+    style.--last-number="{@numbers[@numbers.size - 1]?.char_count() else 0}ch"
+  >
     <div class="title up">"↑ {frame.up.label}"</div>
     <div class="ticks up" aria-hidden="true">
-      for number in frame.up.numbers() { <span>{number}</span> }
+      for number in frame.up.numbers() { <div><span>{number}</span></div> }
     </div>
     <div class="plot">
       <svg viewBox="0 0 {width} {frame.height}" role="img" aria-label={label}>
@@ -25,13 +31,10 @@ pub view Chart(
       </svg>
       overlay()
     </div>
-    numbers = frame.across.numbers()
-    <div
-      class="ticks across"
-      class.crowded={numbers.any(number => number.char_count() > 4)}
-      aria-hidden="true"
-    >
-      for number in numbers { <span>{number}</span> }
+    <div class="ticks across" aria-hidden="true">
+      for at, number in @numbers key at {
+        <div>if number is some(shown) { <span>{shown}</span> }</div>
+      }
     </div>
     <div class="title across">"{frame.across.label} →"</div>
   </div>

@@ -8,6 +8,9 @@ pub const width = 600.0
 // Ten to any higher power wouldn't fit an Int.
 const max_places = 18
 
+// About this many characters fit across a chart on a phone.
+const characters_across = 35
+
 // An axis has a tick at every `step`, and its coordinates have this many decimal `places`.
 pub data Axis { label: Text, low: Coordinate = 0, high: Coordinate, step: Int, places: Size = 1 }
   where low < high and step > 0 and places <= max_places
@@ -41,7 +44,17 @@ pub fn Axis.around(coordinates: [Coordinate], label: Str, places: Size) -> Axis 
   margin = step.ceil_div(4)
   start = if least >= 0 { max(least - margin, 0) } else { least - margin }
   low = start.floor_div(step) * step
-  Axis { label, low, high: low + (most + margin - low).ceil_div(step) * step, step, places }
+  var axis = Axis {
+    label,
+    low,
+    high: low + (most + margin - low).ceil_div(step) * step,
+    step,
+    places,
+  }
+
+  // Too few labels means an odd number of steps. One more puts a tick in the middle, for a third.
+  if axis.thinned_numbers().count(number => number is not none) < 3 { axis.high += step }
+  axis
 }
 
 // The first of 1, 2, 5, 10, 20, 50 and so on that's large enough.
@@ -83,6 +96,14 @@ pub fn Axis.ticks(self) -> List<Int> {
 pub fn Axis.numbers(self) -> List<Text> {
   has_commas = @needs_commas(@low) or @needs_commas(@high)
   @ticks().map(tick => @written(tick, has_commas))
+}
+
+// The same, but only at every second or third tick or so, if they're too long to go side by side.
+pub fn Axis.thinned_numbers(self) -> List<Text?> {
+  numbers = @numbers()
+  longest = numbers.map(number => number.char_count()).max() else panic("an axis has ticks")
+  stride = ((numbers.size - 1) * (longest + 1)).ceil_div(characters_across)
+  List.filled_by(numbers.size, at => if at % stride == 0 { some(numbers[at]) } else { none })
 }
 
 // How far along the axis a coordinate is, from 0 to 1.

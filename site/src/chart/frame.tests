@@ -19,6 +19,19 @@ test numbers_around {
   -11_000, -5200 => "−12,000 −10,000 −8,000 −6,000 −4,000"
   1000, 30_000   => "0 10,000 20,000 30,000 40,000"
   2019, 2026     => "2018 2020 2022 2024 2026 2028"
+  0, 0           => "0 1 2"
+}
+
+test "any axis keeps three labels or more, evenly spaced" (a: i32, b: i32) {
+  least = Int(a) % 1_000_000_000
+  most = min(least + Int(b).abs() / each(1, 1000, 100_000_000), 999_999_999)
+  axis = Axis.around([least, most], "Ads", each(0, 4, 9))
+  numbers = axis.thinned_numbers()
+  labeled = axis.ticks().filter(tick => numbers[(tick - axis.low) / axis.step] is not none)
+  expect labeled.size >= 3
+  for at in 1..labeled.size {
+    expect labeled[at] - labeled[at - 1] == labeled[1] - labeled[0]
+  }
 }
 
 test "a square stands on its miss, and turns inward at the chart's edge" {

@@ -1,7 +1,7 @@
 import test_tabs { css, open_tab, wait }
 import ./helpers {
-  cell_of, cells_field, drag_to, ends_of, five_shops, handle_of, orange_among, plot, readings,
-  verdict,
+  cell_of, cells_field, drag_to, ends_of, five_shops, handle_of, middle_of, number_in, orange_among,
+  plot, readings, verdict,
 }
 
 with test_tabs
@@ -306,5 +306,42 @@ test "the tag on a point that's left out doesn't cover the name" {
     (name, tag) =
       (tab.bounding_box(css("#workbench .plot .name")), tab.bounding_box(css("#workbench .tag")))
     expect tag.y + tag.height < name.y or name.y + name.height < tag.y
+  }
+}
+
+test "spending of 1,000 to 30,000 gets an axis from zero, which a phone labels in full" {
+  tab = open_tab("/")
+  tab.resize(each(360, 1280), 900)
+  plot(tab, five_shops)
+  expect tab.texts(css("#workbench .ticks.across span"))
+    == ["0", "10,000", "20,000", "30,000", "40,000"]
+  expect tab.texts(css("#workbench .ticks.up span"))
+    == ["4,000", "6,000", "8,000", "10,000", "12,000"]
+}
+
+test "however long an axis's labels are, they're evenly spaced, apart and on the screen" {
+  set_time_limit(3m)
+  (tab, screen) = (open_tab("/"), each(360, 1280))
+  tab.resize(screen, 900)
+  labels = css("#workbench .ticks.across span")
+  for (least, most) in [
+    ("2020", "2025"),
+    ("10000", "18000"),
+    ("100000", "600000"),
+    ("12000000", "23000000"),
+    ("120000000", "230000000"),
+    ("-999999999", "700000000"),
+    ("-0.999999999", "-0.999999996"),
+  ] {
+    plot(tab, "{least}\t-999999999\n{most}\t999999999")
+    wait(1s)
+    (boxes, values) = (tab.bounding_boxes(labels), tab.texts(labels).map(text => number_in(text)))
+    middles = boxes.map(box => middle_of(box).0)
+    expect boxes.size >= 3 and boxes.all(box => 0.0 <= box.x and box.x + box.width <= F64(screen))
+    for at in 1..boxes.size {
+      expect boxes[at].x - boxes[at - 1].x - boxes[at - 1].width >= 4.0
+      expect (middles[at] - middles[at - 1] - (middles[1] - middles[0])).abs() < 1.0
+      expect ((values[at] - values[at - 1]) / (values[1] - values[0]) - 1.0).abs() < 0.001
+    }
   }
 }
