@@ -69,6 +69,14 @@ on a tolerance. These are proved for any points:
 - Once pasted text is cut into rows, a sheet that's accepted has a point for each, or one fewer if
   it has headings. A row with digits in both columns, or the same word in both, is headings only on
   the reader's word. Cutting the text and reading its numbers are only tested.
+- **A column that fits in nine digits is never rounded, and a column is marked as rounded exactly
+  when one of its numbers was changed.** Each is rounded once, to the most decimals with which all
+  fit. Numbers that differ never all become the same. A column is only refused for its digits if
+  they would, or if it doesn't fit as whole numbers. Passing the result on to the chart and its note
+  is only tested.
+- Two cells that disagree are found exactly when a column mixes units. Reading a cell's sign, and
+  refusing the sheet, are only tested.
+- A pasted column's axis holds all its points, and doesn't go below zero unless one of them does.
 - An exact figure is rounded to its nearest last digit, with a half going away from zero.
 
 Those proofs are about calls that return. It's also proved that **a pasted sheet has at most 100
@@ -81,14 +89,19 @@ that the ranking's big integers have enough stack.
 - That the views hand the right points to those rules, and show their answers: their figures, lines,
   squares and sentences, including the explanation of a column. The tests compare them with answers
   that were worked out separately.
+- That the orange dots are the points that matter most: with one, a tie or none, during a drag, and
+  while a point is left out. The color itself was only looked at.
 - The table as it's drawn. It's sorted both ways by each column, and scrolled through 100 rows. Each
   point has to have one row, with its own figures, and a pressed row has to remove that point's dot.
+  Its columns have to show whole at four widths, from 340 pixels up.
+- An axis's labels: their commas, that there are at least three, evenly spaced, and that the longest
+  don't touch at 360 pixels.
 - Writing rounded digits as text, and putting a slope or a height in the axes' units. All 25,921
   lines that a hand can draw are tried, and none shows a smaller total than the revealed line.
 - That the median line's height is the mean of the middle two, and not another value between them.
-- That no pasted row is dropped or rounded. Generated sheets are read back with each separator, and
-  with headings, names, units, thousands and up to nine decimals. One with a mistake is refused,
-  and so is a single column.
+- That no pasted row is dropped, or changed without a note. Generated sheets are read back with each
+  separator, and with headings, names, units, thousands and up to nine decimals. Longer decimals are
+  compared with rounding by hand. A sheet with a mistake is refused, and so is a single column.
 - The map's rings, dragging, touch, keys, and fitting on a phone.
 
 All other arithmetic, such as a chart's axes and a line's total, is checked for overflow as it runs.
@@ -100,9 +113,10 @@ The tests show 100 rows of nine digits, whole or as decimals, and drag them to t
 - For the median line, two points in one column get no vote, and an even number of votes gives the
   mean of the middle two. Its height is the median of those of the parallels through each point.
 - Pasted cells are two columns of numbers, with optional headings and a leading column of names.
-  There may be 100 rows, and a number may have nine digits once it's given as many decimals as the
-  rest of its column. A period marks decimals, and a comma thousands. Blank rows are ignored.
-  Anything else is refused with a reason, and not rounded or skipped.
+  There may be 100 rows. A comma marks thousands, and blank rows are ignored. Anything else is
+  refused with a reason, and not skipped.
+- A number's nine digits are counted once it's given as many decimals as the rest of its column. The
+  zero in "0.5" doesn't count, but zeros after the period do, so nine decimals is the most.
 - Cells are divided by tabs if the text has any, or else by semicolons, or else by commas. So a
   sheet with commas between its cells is refused if a name has a semicolon, or is a number. If there
   are no tabs and only some rows have a semicolon, the reason quotes the first of them.
@@ -115,6 +129,9 @@ The tests show 100 rows of nine digits, whole or as decimals, and drag them to t
   a row of numbers, or both begins and ends with a separator or a line break.
 - A slope is shown to the cent or to three digits, and in a verdict to as many as show its change.
 - A point that's left out is a dashed ring, which is orange only if the point matters most.
+- The table shortens a long name, and wraps a figure that's too long for its column.
+- An axis has the labels that would fit a phone, on any screen. It gets one more step if that's what
+  it takes to have three.
 - Moving a point while the dots are gliding sends the others straight to where they were going.
 - The trail on the map keeps the reader's last 800 moves.
 
