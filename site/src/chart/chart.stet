@@ -33,7 +33,9 @@ pub view Chart(
     </div>
     <div class="ticks across" aria-hidden="true">
       for at, number in @numbers key at {
-        <div>if number is some(shown) { <span>{shown}</span> }</div>
+        <div>
+          if number is some(shown) { <span>{shown}</span> }
+        </div>
       }
     </div>
     <div class="title across">"{frame.across.label} →"</div>
