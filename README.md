@@ -42,6 +42,41 @@ commands need Node 22.15 or later.
 - A pasted column with no negative number gets no axis below zero. An axis has at least three
   labels, evenly spaced. It doesn't mix "8000" with "10,000", and years have no comma.
 
+## Time across
+
+The across column may hold one kind of time, in any capitals. A month's name is English, in full or
+three letters, or "Sept". Years run from 1900 to 2099, and two digits mean 20xx.
+
+| Kind | Written like |
+|-|-|
+| Months | "Jan 2026", "Jan-26" or "2026-01" |
+| Quarters | "Q1 2026" or "2026 Q1" |
+| Months or quarters with no year | "Jan" or "Q1", each straight after the row above, and none twice |
+| Days | "2026-01-31", "31 Jan 2026", "Jan 31, 2026", "31-Jan-26", "31/1/2026" or "1/31/26" |
+| Years | "2026", only under the heading "Year" |
+
+- Mixed kinds, any other form and an impossible date are refused, and the reason quotes a cell.
+- Slashes are read day first or month first, whichever reads every row. If both do, and they differ,
+  the reader is asked. Dates that are all the first of a month, or all the last, count as months.
+- Above a column of times, a first row with a time across is a point, and a heading may be empty.
+- **Two points are as far apart across as the calendar says,** however their times were written.
+  Rows with years may come in any order or share a time. These dots move only up and down.
+- A point with no name is named by its time, as pasted. Elsewhere the page writes "Jan 2026",
+  "Q1 2026", "31 Jan 2026" or "2026", with no year if none was given.
+- The readings and the verdict give slopes per month, quarter, day or year, and no height at zero.
+
+### The forecast
+
+- It's for a whole number of months, quarters, days or years ahead, from 1 to 100, which each paste
+  sets to 1. Anything else gets a reason and no forecast. It counts from the latest pasted time,
+  even while that point is left out. If all the points share one time, there's none.
+- **Every forecast is exactly its line's height at the named time, and never counts as a point.**
+  The chart reaches that time, and marks the least-squares forecast with a diamond, or with an arrow
+  at the edge if it's too high or low to show.
+- **The range holds every refit's forecast, and each end is one of them.** In a tie, the earliest
+  row is named. It shows how much one point matters, and isn't a margin of error. If all the refits
+  agree exactly, the page says so. If any has no slope, it names those points and gives no range.
+
 ## The rules, and what's proved
 
 Points are whole numbers of an axis's smallest step, and fits are exact fractions, so no rule rests
