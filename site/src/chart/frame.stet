@@ -1,4 +1,5 @@
 // Where things go in a chart. Floats begin here, and only ever decide what's drawn.
+import ../rules/calendar { Period }
 import ../rules/fraction { Fraction, is_less, ratio }
 import ../rules/line { Coordinate, Line, Point, beats, scaled_error }
 
@@ -11,9 +12,16 @@ const max_places = 18
 // About this many characters fit across a chart on a phone.
 const characters_across = 35
 
-// An axis has a tick at every `step`, and its coordinates have this many decimal `places`.
-pub data Axis { label: Text, low: Coordinate = 0, high: Coordinate, step: Int, places: Size = 1 }
-  where low < high and step > 0 and places <= max_places
+// An axis has a tick at every `step`, and its coordinates have this many decimal `places`. On an
+// axis of times, they count a `period`.
+pub data Axis {
+  label: Text,
+  low: Coordinate = 0,
+  high: Coordinate,
+  step: Int,
+  places: Size = 1,
+  period: Period? = none,
+} where low < high and step > 0 and places <= max_places
 
 pub data Frame { across: Axis, up: Axis, height: F64 = 480.0 }
 
@@ -34,13 +42,18 @@ pub data Span { from: Spot, to: Spot } where from.y.abs() <= reach and to.y.abs(
 pub data Square { x: F64, y: F64, side: F64 }
 
 // An axis that has round ticks, and room for all these coordinates.
-pub fn Axis.around(coordinates: [Coordinate], label: Str, places: Size) -> Axis {
+pub fn Axis.around(
+  coordinates: [Coordinate],
+  label: Str,
+  places: Size,
+  period: Period? = none,
+) -> Axis {
   claim every coordinate in coordinates { result.low <= coordinate <= result.high }
   claim if coordinates.all(coordinate => coordinate >= 0) { result.low >= 0 }
 
   (least, most) = (coordinates.min() else 0, coordinates.max() else 0)
-  span = if most > least { most - least } else { most.abs() }
-  step = round_step(span.ceil_div(5))
+  span = if most > least or period is not none { most - least } else { most.abs() }
+  step = step_in_cycle(span.ceil_div(5), period?.cycle else 1)
   margin = step.ceil_div(4)
   start = if least >= 0 { max(least - margin, 0) } else { least - margin }
   low = start.floor_div(step) * step
@@ -50,11 +63,22 @@ pub fn Axis.around(coordinates: [Coordinate], label: Str, places: Size) -> Axis 
     high: low + (most + margin - low).ceil_div(step) * step,
     step,
     places,
+    period,
   }
 
   // Too few labels means an odd number of steps. One more puts a tick in the middle, for a third.
   if axis.thinned_numbers().count(number => number is not none) < 3 { axis.high += step }
   axis
+}
+
+// A step that divides the cycle, or is a round number of cycles, so that ticks keep to the same
+// months each year.
+fn step_in_cycle(at_least: Int, cycle: Int) -> Int {
+  for step in max(at_least, 1)..cycle {
+    if cycle % step == 0 { return step }
+  }
+
+  cycle * round_step(at_least.ceil_div(cycle))
 }
 
 // The first of 1, 2, 5, 10, 20, 50 and so on that's large enough.
@@ -72,7 +96,7 @@ fn round_step(at_least: Int) -> Int {
 // What one step of a coordinate stands for, such as a tenth.
 pub fn Axis.unit(self) -> Fraction { ratio(1, 10.pow(@places)) }
 
-// The number that a coordinate stands for, with no needless zeros.
+// The time that a coordinate stands for, or the number with no needless zeros.
 pub fn Axis.number(self, coordinate: Int) -> Text {
   @written(coordinate, @needs_commas(coordinate))
 }
@@ -81,6 +105,8 @@ pub fn Axis.number(self, coordinate: Int) -> Text {
 fn Axis.needs_commas(self, coordinate: Int) -> Bool { coordinate.abs() >= 10_000 * 10.pow(@places) }
 
 fn Axis.written(self, coordinate: Int, has_commas: Bool) -> Text {
+  if @period is some(period) { return period.written(coordinate) }
+
   var places = @places
   while places > 0 and coordinate % 10.pow(@places - places + 1) == 0 { places -= 1 }
 

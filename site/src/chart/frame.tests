@@ -1,3 +1,5 @@
+import time { Date }
+
 const sample = Frame {
   across: Axis { label: "Across", low: -100, high: 200, step: 100 },
   up: Axis { label: "Up", low: 1000, high: 1240, step: 60, places: 2 },
@@ -32,6 +34,21 @@ test "any axis keeps three labels or more, evenly spaced" (a: i32, b: i32) {
   for at in 1..labeled.size {
     expect labeled[at] - labeled[at - 1] == labeled[1] - labeled[0]
   }
+}
+
+fn times_around(period: Period, from: Str, to: Str) -> Text {
+  ends = [from, to].map(text => period.coordinate(Date.parse(text) else panic("the date exists")))
+  Axis.around(ends, "When", 0, period).thinned_numbers().filter_map(label => label).join(", ")
+}
+
+test times_around {
+  :month, "2026-02-01", "2026-12-01"          => "Jan 2026, May 2026, Sep 2026, Jan 2027"
+  :month, "2026-01-01", "2026-01-01"          => "Dec 2025, Jan 2026, Feb 2026"
+  :month, "2021-01-01", "2027-01-01"          => "Jan 2020, Jan 2024, Jan 2028"
+  :quarter, "2025-10-01", "2026-04-01"        => "Q3 2025, Q4 2025, Q1 2026, Q2 2026, Q3 2026"
+  :day, "2028-02-28", "2028-03-01"            => "27 Feb 2028, 29 Feb 2028, 2 Mar 2028"
+  :year, "2019-01-01", "2021-01-01"           => "2018, 2019, 2020, 2021, 2022"
+  :yearless_month, "0000-11-01", "0000-12-01" => "Oct, Nov, Dec, Jan"
 }
 
 test "a square stands on its miss, and turns inward at the chart's edge" {
