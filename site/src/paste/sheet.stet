@@ -14,6 +14,8 @@ pub const max_rows = 100
 
 pub data Unreadable { reason: Text }
 
+pub const empty_cell = Unreadable { reason: "A cell is empty. Fill it in, or remove its row." }
+
 // What the reader says that the first row is, once they've been asked.
 pub type FirstRow = headings | point
 
@@ -211,9 +213,6 @@ fn read_column(label: Str, cells: [Text]) -> Column fails Unreadable {
 }
 
 fn not_a_number(cell: Str) -> Unreadable {
-  if cell.is_empty() {
-    return Unreadable { reason: "A cell is empty. Fill it in, or remove its row." }
-  }
-
+  if cell.is_empty() { return empty_cell }
   Unreadable { reason: "“{cell}” isn’t a number that this page can read. Write it like 1234.5." }
 }
