@@ -345,3 +345,20 @@ test "however long an axis's labels are, they're evenly spaced, apart and on the
     }
   }
 }
+
+test "both questions can be asked of one sheet, and both answers are believed" {
+  tab = open_tab("/")
+  for (order, time) in [("Day first", "Mar 2026"), ("Month first", "3 Jan 2026")] {
+    plot(tab, "FY26\t2026 sales\n1/1/2026\t10\n1/2/2026\t20\n1/3/2026\t40")
+    expect tab.has_text(css("dialog"), "put one kind of time across")
+    wait(1s)
+    tab.click("They’re headings")
+    expect tab.texts(css("dialog .alert"))
+      == ["Does “1/2/2026” have its day first, or its month first?"]
+    wait(1s)
+    tab.click(order)
+    expect tab.count(css("#workbench .dot")) == 3
+    expect tab.attribute(handle_of("#workbench", "1/3/2026"), "data-tip")
+      == "1/3/2026: {time} across, 40 up"
+  }
+}

@@ -7,6 +7,8 @@ import ../dataset { Dataset }
 import ../rules/line { Point, max_points }
 import ./number { read_number }
 import ./rounding { Column, fit_column, max_digits }
+import ./time_cell { DateOrder }
+import ./time_column { UnsureOfOrder, read_times }
 import ./unit { find_clash }
 
 // The median line weighs every pair at each move of a point, which gets slow with more than this.
@@ -24,7 +26,8 @@ pub data Unsure { question: Text }
 
 data Entry { name: Text, across: Text, up: Text }
 
-pub fn read_sheet(text: Str, answer: FirstRow? = none) -> Dataset fails Unreadable | Unsure {
+pub fn read_sheet(text: Str, answer: FirstRow? = none, order: DateOrder? = none) -> Dataset
+    fails Unreadable | Unsure | UnsureOfOrder {
   claim if succeeds {
     1 <= result.points.size <= max_points and result.names.size == result.points.size
   }
@@ -47,9 +50,16 @@ pub fn read_sheet(text: Str, answer: FirstRow? = none) -> Dataset fails Unreadab
     fail Unreadable { reason: "That’s {entries.size} rows, and the chart takes up to {max_rows}." }
   }
 
-  xs = read_column(headings.across, entries.map(entry => entry.across))
+  across_cells = entries.map(entry => entry.across)
+  times = read_times(headings.across, across_cells, order)
+  xs = if times is some(found) {
+    Column { coordinates: found.coordinates, places: 0, is_rounded: false }
+  } else {
+    read_column(headings.across, across_cells)
+  }
+
   ys = read_column(headings.up, entries.map(entry => entry.up))
-  across = Axis.around(xs.coordinates, headings.across, xs.places)
+  across = Axis.around(xs.coordinates, headings.across, xs.places, times?.period)
   up = Axis.around(ys.coordinates, headings.up, ys.places)
 
   var rounded = List<Axis>()
@@ -59,10 +69,12 @@ pub fn read_sheet(text: Str, answer: FirstRow? = none) -> Dataset fails Unreadab
     frame: Frame { across, up },
     rounded,
     points: List.filled_by(entries.size, i => Point { x: xs.coordinates[i], y: ys.coordinates[i] }),
-    names: List.filled_by(entries.size, i => if entries[i].name.is_empty() {
+    names: List.filled_by(entries.size, i => if not entries[i].name.is_empty() {
+      entries[i].name
+    } else if times is none {
       "Point {i + 1}"
     } else {
-      entries[i].name
+      entries[i].across
     }),
   }
 }

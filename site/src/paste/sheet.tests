@@ -133,6 +133,22 @@ test "the same word twice on top is asked about in any case, and two different w
   expect read_sheet("Leeds\t5\t5\nYork\t1\t2").points.size == 2
 }
 
+test "a point with no name is named by its time, as it was pasted" {
+  found = read_sheet("Leeds\tMar-26\t1\n\tDECEMBER 2025\t2")
+  expect found.names == ["Leeds", "DECEMBER 2025"]
+  expect found.points.map(point => found.frame.across.number(point.x)) == ["Mar 2026", "Dec 2025"]
+  expect read_sheet("Year, Sales\n2019, 5").names == ["2019"]
+  expect read_sheet("Ads, Sales\n2019, 5").names == ["Point 1"]
+}
+
+expect refusal("2027-02-28\t1\n2027-02-29\t2").starts_with("“2027-02-29”")
+expect refusal("Jan 2026\t1\nFeb 2026\t2\nQ2 2026\t4").starts_with("“Q2 2026”")
+expect refusal("Jan\t1\nFeb\t2\nTotal\t3").starts_with("“Total”")
+expect refusal("Jan 12\t1\nJan 19\t2").starts_with("“Jan 12”")
+expect refusal("13/1/2026\t1\n1/14/2026\t2").contains("“1/14/2026”")
+expect refusal("Mar\t1\nFeb\t2\nJan\t4").contains("need their years")
+expect refusal("1\tJan 2026").starts_with("“Jan 2026” isn’t a number")
+
 test "every row becomes its own point, inside a chart of a few ticks" (rows: List<(i32, i16)>) {
   points = rows.map(((x, y)) => Point { x: Int(x) % 1_000_000_000, y: Int(y) })
   text = points.map(point => "{point.x}\t{point.y}").join("\n")
