@@ -7,8 +7,8 @@ import ../dataset { Dataset }
 import ../rules/line { Point, max_points }
 import ./number { read_number }
 import ./rounding { Column, fit_column, max_digits }
-import ./time_cell { DateOrder }
-import ./time_column { UnsureOfOrder, read_times }
+import ./time_cell { DateOrder, is_time }
+import ./time_column { UnsureOfOrder, has_times, read_times }
 import ./unit { find_clash }
 
 // The median line weighs every pair at each move of a point, which gets slow with more than this.
@@ -42,9 +42,20 @@ pub fn read_sheet(text: Str, answer: FirstRow? = none, order: DateOrder? = none)
     result.points.size == rows.size or (result.points.size == rows.size - 1 and not may_be_a_point)
   }
 
+  // Above a column of times, a first row with a time across is a point, whatever the reader said.
+  claim if succeeds {
+    rows = entries_of(text)
+    if rows.all(row => is_time(row.across)) { result.points.size == rows.size }
+  }
+
   var entries = entries_of(text)
   var headings = Entry { name: "", across: "Across", up: "Up" }
-  if entries.first() is some(first) and is_heading(first, answer) { headings = entries.remove(0) }
+  if entries.first() is some(first) and is_heading(first, entries[1..], answer) {
+    top = entries.remove(0)
+    if not top.across.is_empty() { headings.across = top.across }
+    if not top.up.is_empty() { headings.up = top.up }
+  }
+
   if entries.is_empty() { fail Unreadable { reason: "There are no numbers here yet." } }
   if entries.size > max_rows {
     fail Unreadable { reason: "That’s {entries.size} rows, and the chart takes up to {max_rows}." }
@@ -79,18 +90,28 @@ pub fn read_sheet(text: Str, answer: FirstRow? = none, order: DateOrder? = none)
   }
 }
 
-fn is_heading(entry: Entry, answer: FirstRow?) -> Bool fails Unsure {
-  are_words = is_word(entry.across) and is_word(entry.up)
+fn is_heading(entry: Entry, below: [Entry], answer: FirstRow?) -> Bool fails Unsure {
+  is_above_times = has_times(entry.across, below.map(row => row.across))
+  if is_above_times and is_time(entry.across) { return false }
+
+  are_words =
+    [entry.across, entry.up].all(cell => is_word(cell) or (is_above_times and cell.is_empty()))
   are_years = is_year(entry.across) and is_year(entry.up)
 
   // One heading may look like a value, as "%" does. If both do, or they're the same word, such as
   // "TBD", they may be a row of data.
-  are_values = looks_like_a_value(entry.across) and looks_like_a_value(entry.up)
+  are_values = not entry.across.is_empty()
+    and looks_like_a_value(entry.across)
+    and looks_like_a_value(entry.up)
   are_alike = unicode.name_key(entry.across) == unicode.name_key(entry.up)
   if not (are_years or (are_words and (are_values or are_alike))) { return are_words }
 
   given = answer else fail Unsure {
-    question: "Are “{entry.across}” and “{entry.up}” headings, or your first point?",
+    question: if entry.up.is_empty() {
+      "Are “{"{entry.name} {entry.across}".trim()}” and the rest of its row headings, or your first point?"
+    } else {
+      "Are “{entry.across}” and “{entry.up}” headings, or your first point?"
+    },
   }
 
   given == :headings

@@ -149,6 +149,38 @@ expect refusal("13/1/2026\t1\n1/14/2026\t2").contains("“1/14/2026”")
 expect refusal("Mar\t1\nFeb\t2\nJan\t4").contains("need their years")
 expect refusal("1\tJan 2026").starts_with("“Jan 2026” isn’t a number")
 
+test "above a column of times, a first row with a time across is never headings" {
+  answer: FirstRow? = each(none, some(FirstRow.headings))
+  expect refusal("Jan\tpending\nFeb\t2\nMar\t4", answer).starts_with("“pending”")
+  expect refusal("Q1\t#N/A\nQ2\t2", answer).starts_with("“#N/A”")
+  expect refusal("Jan 2026\t\nFeb 2026\t2", answer).starts_with("A cell is empty")
+  expect refusal("30 Feb 2026\tpending\n1 Mar 2026\t2", answer).starts_with("“30 Feb 2026”")
+}
+
+test "times may still be the headings of plain numbers" {
+  across = read_sheet("Jan\tFeb\n1\t2\n3\t4").frame.across
+  expect across.label == "Jan" and across.period is none
+}
+
+fn titles(text: Str) -> (Text, Text) {
+  frame = read_sheet(text).frame
+  (frame.across.label, frame.up.label)
+}
+
+test "a heading may be empty, but only above times" {
+  expect titles("\tSales\nJan\t1") == ("Across", "Sales")
+  expect titles(",2026 sales\nJan,1") == ("Across", "2026 sales")
+  expect titles("Year\t\n2026\t1") == ("Year", "Up")
+  expect refusal("\tSales\n1\t2").starts_with("A cell is empty")
+}
+
+test "a first row with something missing isn't lost as empty headings" {
+  expect refusal("\t120\nFeb 2026\t135", none).starts_with("A cell is empty")
+  expect read_sheet("Leeds\t\t\nYork\tJan\t1") fails Unsure {
+    question: "Are “Leeds” and the rest of its row headings, or your first point?",
+  }
+}
+
 test "every row becomes its own point, inside a chart of a few ticks" (rows: List<(i32, i16)>) {
   points = rows.map(((x, y)) => Point { x: Int(x) % 1_000_000_000, y: Int(y) })
   text = points.map(point => "{point.x}\t{point.y}").join("\n")
