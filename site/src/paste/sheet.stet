@@ -167,7 +167,19 @@ fn entries_of(text: Str) -> List<Entry> fails Unreadable {
     }
   }
 
+  if separator == ',' and are_cut_dates(entries) {
+    fail Unreadable {
+      reason: "The comma in “{entries[0].name}, {entries[0].across}” also divides the cells. Put quotation marks round each date, or tabs between the cells.",
+    }
+  }
+
   entries
+}
+
+// Whether every row is like "Jan 31, 2026, 5", which would put just the years across.
+fn are_cut_dates(entries: [Entry]) -> Bool {
+  not entries.is_empty()
+    and entries.all(entry => is_year(entry.across) and is_time("{entry.name}, {entry.across}"))
 }
 
 // The first row that has a semicolon, if only some rows do.

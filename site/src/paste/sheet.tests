@@ -181,6 +181,12 @@ test "a first row with something missing isn't lost as empty headings" {
   }
 }
 
+test "a date's own comma doesn't cut it into a name and a year" {
+  expect refusal("Dec 5, 2025, 1\nJan 9, 2026, 2").starts_with("The comma in “Dec 5, 2025”")
+  expect read_sheet("\"Dec 5, 2025\",1\n\"Jan 9, 2026\",2").frame.across.period == :day
+  expect read_sheet("Dec 5, 2025, 1\nJan 9, 3500, 2").points == points_at([(2025, 1), (3500, 2)])
+}
+
 test "every row becomes its own point, inside a chart of a few ticks" (rows: List<(i32, i16)>) {
   points = rows.map(((x, y)) => Point { x: Int(x) % 1_000_000_000, y: Int(y) })
   text = points.map(point => "{point.x}\t{point.y}").join("\n")
