@@ -34,6 +34,9 @@ pub fn Dataset.slope_beside(self, slope: Fraction, other: Fraction) -> Text {
   @slope_text(slope, max(places_for(@in_units(slope), 1), places_for(@in_units(gap), 1)))
 }
 
+// What follows a slope's figure when there's time across, such as "per month".
+pub fn Dataset.slope_unit(self) -> Text? { "per {try @frame.across.period?.noun}" }
+
 pub fn Dataset.slope_of(self, fitted: Line?) -> Text {
   @slope_text(fitted?.slope() else return "None")
 }

@@ -105,5 +105,6 @@ fn consequence(dataset: Dataset, line: Line, refit: Refit) -> Text {
 
   verb = if line.rise.sign() * without.rise.sign() < 0 { "reverses" } else { "moves" }
   (from, to) = (line.slope(), without.slope())
-  "the slope {verb} from {dataset.slope_beside(from, to)} to {dataset.slope_beside(to, from)}"
+  unit = dataset.slope_unit().map(words => " {words}") else ""
+  "the slope {verb} from {dataset.slope_beside(from, to)} to {dataset.slope_beside(to, from)}{unit}"
 }

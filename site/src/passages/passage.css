@@ -32,6 +32,8 @@ dd {
   overflow-wrap: anywhere;
 }
 
+dd small { display: inline-block; font-size: 0.8rem; font-weight: 600; color: inherit }
+
 .verdict {
   padding: 0.75rem 1rem;
   border: 1px solid var(--rule);

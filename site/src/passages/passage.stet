@@ -16,10 +16,13 @@ pub view Readings(children: view()) {
   <dl>children()</dl>
 }
 
-pub view Reading(label: Str, value: Str, tone: Tone) {
+pub view Reading(label: Str, value: Str, tone: Tone, unit: Text? = none) {
   <div class="reading {tone.name}">
     <dt>{label}</dt>
-    <dd>{value}</dd>
+    <dd>
+      {value}
+      if unit is some(words) { " " <small>{words}</small> }
+    </dd>
   </div>
 }
 

@@ -1,10 +1,11 @@
 // The last passage, which puts famous data and the reader's own through the same tests.
 import ../chart/cloud { cloud }
 import ../chart/frame { Axis }
-import ../chart/marks { Trend }
+import ../chart/marks { Tone, Trend }
 import ../dataset { Dataset }
 import ../paste/paste_dialog { PasteDialog }
 import ../quartet { Quartet }
+import ../rules/line { Line }
 import ../rules/median_slopes { median_line }
 import ./audit { Audit }
 import ./audit_chart { AuditChart, AuditVerdict }
@@ -60,9 +61,15 @@ pub view Workbench() {
       </div>
       <div><button class="primary" on.click={@is_pasting = true}>"Paste your own…"</button></div>
       <Readings>
-        <Reading label="Least-squares slope" value={@loaded.slope_of(@shown.line)} tone={:best}/>
-        <Reading label="Its height at zero" value={@loaded.intercept_of(@shown.line)} tone={:best}/>
-        <Reading label="Median slope" value={@loaded.slope_of(@median)} tone={:median}/>
+        <Slope label="Least-squares slope" dataset={@loaded} line={@shown.line} tone={:best}/>
+        if @loaded.frame.across.period is none {
+          <Reading
+            label="Its height at zero"
+            value={@loaded.intercept_of(@shown.line)}
+            tone={:best}
+          />
+        }
+        <Slope label="Median slope" dataset={@loaded} line={@median} tone={:median}/>
       </Readings>
       if @results.line is not none {
         <AuditTable audit={@results} left_out={@left_out} on.choose={@left_out = value}/>
@@ -72,6 +79,12 @@ pub view Workbench() {
   if @is_pasting {
     <PasteDialog on.plot={load(value)} on.close={@is_pasting = false}/>
   }
+}
+
+view Slope(label: Str, dataset: Dataset, line: Line?, tone: Tone) {
+  unit = if line is none { none } else { dataset.slope_unit() }
+
+  <Reading label={label} value={dataset.slope_of(line)} unit={unit} tone={tone}/>
 }
 
 fn rounding_note(axis: Axis) -> Text {

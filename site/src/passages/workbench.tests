@@ -1,7 +1,7 @@
 import test_tabs { css, open_tab, wait }
 import ./helpers {
-  cell_of, cells_field, drag_to, ends_of, five_shops, handle_of, middle_of, number_in, orange_among,
-  plot, readings, verdict,
+  cell_of, cells_field, drag_to, ends_of, five_shops, half_year, handle_of, middle_of, number_in,
+  orange_among, plot, plot_rows, readings, verdict,
 }
 
 with test_tabs
@@ -361,4 +361,15 @@ test "both questions can be asked of one sheet, and both answers are believed" {
     expect tab.attribute(handle_of("#workbench", "1/3/2026"), "data-tip")
       == "1/3/2026: {time} across, 40 up"
   }
+}
+
+test "with time across, slopes are per month, and there's no height at zero" {
+  tab = open_tab("/")
+  expect tab.is_visible("Its height at zero")
+  plot_rows(tab, half_year)
+  expect readings(tab, "#workbench")[..2] == ["−5.97 per month", "7.50 per month"]
+  expect not tab.is_visible("Its height at zero")
+  expect verdict(tab, "#workbench")
+    .ends_with("Jun 2026. Without it, the slope reverses from −5.97 to 9.10 per month.")
+  expect orange_among(tab, "#workbench", ["Jun 2026"]) == ["Jun 2026"]
 }
