@@ -151,6 +151,11 @@ pub fn Frame.point_at(self, spot: Spot) -> Point {
   Point { x: @across.nearest(spot.x / width), y: @up.nearest(1.0 - spot.y / @height) }
 }
 
+// Where a point goes when it's pulled toward another place. A time can't be changed.
+pub fn Frame.pulled(self, point: Point, toward: Point) -> Point {
+  if @across.period is none { toward } else { Point { ..point, y: toward.y } }
+}
+
 pub fn Frame.stroke(self, line: Line) -> Stroke {
   Stroke {
     left: @y_of(line.height_at(@across.low).to_float()),

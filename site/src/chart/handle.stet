@@ -17,7 +17,7 @@ pub view Handle(frame: Frame, at: Point, on.move: Point, ...button) {
 
   fn drag(event: PointerEvent) {
     if @grip is some(grip) and grip.pointer == event.id {
-      on.move(frame.point_at(spot_under(frame, event) + grip.offset))
+      on.move(frame.pulled(at, frame.point_at(spot_under(frame, event) + grip.offset)))
     }
   }
 
@@ -31,10 +31,11 @@ pub view Handle(frame: Frame, at: Point, on.move: Point, ...button) {
     event.prevent_default()
     steps = if event.shift { 10 } else { 1 }
     x = stepped(frame.across, at.x, right * steps)
-    on.move(Point { x, y: stepped(frame.up, at.y, up * steps) })
+    on.move(frame.pulled(at, Point { x, y: stepped(frame.up, at.y, up * steps) }))
   }
 
   spot = frame.spot(at)
+  ways = if frame.across.period is none { "" } else { " up or down" }
   <div
     class="layer"
     on.pointerdown={grab(event)}
@@ -47,7 +48,7 @@ pub view Handle(frame: Frame, at: Point, on.move: Point, ...button) {
       type="button"
       class="plain handle"
       class.held={@grip is not none}
-      aria-description="Drag it, or use the arrow keys."
+      aria-description="Drag it{ways}, or use the arrow keys."
       style.left="{spot.x / width * 100.0}%"
       style.top="{spot.y / frame.height * 100.0}%"
       on.keydown={nudge(event)}

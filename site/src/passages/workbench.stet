@@ -25,7 +25,10 @@ pub view Workbench() {
   live median = median_line(@shown.kept)
 
   fn load(next: Dataset) {
-    can_glide = next.frame == @loaded.frame and next.points.size == @loaded.points.size
+    // Dots that glided would pass through times that weren't pasted.
+    can_glide = next.frame.across.period is none
+      and next.frame == @loaded.frame
+      and next.points.size == @loaded.points.size
     @loaded = next
     @left_out = none
     if can_glide { @dots.glide(next.points) } else { @dots.jump(next.points) }

@@ -373,3 +373,13 @@ test "with time across, slopes are per month, and there's no height at zero" {
     .ends_with("Jun 2026. Without it, the slope reverses from −5.97 to 9.10 per month.")
   expect orange_among(tab, "#workbench", ["Jun 2026"]) == ["Jun 2026"]
 }
+
+test "with time across, a dot moves only up and down" {
+  tab = open_tab("/")
+  plot_rows(tab, half_year)
+  june = handle_of("#workbench", "Jun 2026")
+  for key in ["left", "shift+right", "up"] { tab.press_in(june, key) }
+  expect tab.attribute(june, "data-tip") == "Jun 2026: Jun 2026 across, 61 up"
+  drag_to(tab, june, "#workbench", 10.0, -20.0)
+  expect tab.attribute(june, "data-tip") == "Jun 2026: Jun 2026 across, 180 up"
+}
