@@ -1,7 +1,9 @@
 // Some named points, with the chart that they're drawn in.
 import ./chart/frame { Axis, Frame }
+import ./rules/forecast { Ahead, time_ahead }
 import ./rules/fraction { Fraction, ratio }
-import ./rules/line { Line, Point }
+import ./rules/least_squares { best_line, share_one_x }
+import ./rules/line { Coordinate, Line, Point }
 import ./story { dollars }
 
 // `rounded` has the axes of any pasted columns that were rounded to fit.
@@ -11,6 +13,19 @@ pub data Dataset {
   names: List<Text>,
   is_money: Bool = false,
   rounded: List<Axis> = [],
+}
+
+// The time to forecast, if there's time across and a slope to follow.
+pub fn Dataset.forecast_time(self, ahead: Ahead?) -> Coordinate? {
+  spec has_trend = @frame.across.period is not none and not share_one_x(@points)
+  claim if has_trend and ahead is some(count) {
+    result == time_ahead(@points, count)
+  } else {
+    result is none
+  }
+
+  if @frame.across.period is none or best_line(@points) is none { return none }
+  time_ahead(@points, try ahead)
 }
 
 // A slope in the units that the axes show, which may have different numbers of decimal places.
@@ -41,8 +56,8 @@ pub fn Dataset.slope_of(self, fitted: Line?) -> Text {
   @slope_text(fitted?.slope() else return "None")
 }
 
-pub fn Dataset.intercept_of(self, fitted: Line?) -> Text {
-  height = fitted?.height_at(0) else return "None"
+pub fn Dataset.height_of(self, fitted: Line?, x: Coordinate) -> Text {
+  height = fitted?.height_at(x) else return "None"
   with_enough_places(height.times(@frame.up.unit()))
 }
 

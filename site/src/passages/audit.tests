@@ -37,7 +37,7 @@ fn expect_it_can_be_shown(dataset: Dataset) {
     line = fitted else continue
     expect frame.stroke(line).left.is_finite() and frame.stroke(line).right.is_finite()
     expect (number_in(dataset.slope_of(line)) == 0.0) == (line.rise == 0)
-    expect (number_in(dataset.intercept_of(line)) == 0.0) == (line.base == 0)
+    expect (number_in(dataset.height_of(line, 0)) == 0.0) == (line.base == 0)
   }
 }
 

@@ -68,11 +68,12 @@ pub fn plot(tab: BrowserTab, cells: Str) {
 }
 
 // Plots cells that are written with | for a tab, and " / " between rows.
-pub fn plot_rows(tab: BrowserTab, rows: Str) { plot(tab, rows.replace("|", "\t").replace(" / ", "\n")) }
+pub fn plot_rows(tab: BrowserTab, rows: Str) {
+  plot(tab, rows.replace("|", "\t").replace(" / ", "\n"))
+}
 
 // June is only half over.
-pub const half_year =
-  "Month|Sales / Jan 2026|120 / Feb 2026|135 / Mar 2026|128 / Apr 2026|150 / May 2026|158 / Jun 2026|60"
+pub const half_year = "Month|Sales / Jan 2026|120 / Feb 2026|135 / Mar 2026|128 / Apr 2026|150 / May 2026|158 / Jun 2026|60"
 
 // London spends far more than the rest, and sells no more for it.
 pub const five_shops = """

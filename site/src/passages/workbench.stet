@@ -10,6 +10,7 @@ import ../rules/median_slopes { median_line }
 import ./audit { Audit }
 import ./audit_chart { AuditChart, AuditVerdict }
 import ./audit_table { AuditTable }
+import ./forecast_panel { AheadField, Forecasts, read_ahead }
 import ./passage { Passage, Reading, Readings }
 
 const first_dataset = Quartet.scatter.dataset()
@@ -18,8 +19,10 @@ pub view Workbench() {
   var loaded = first_dataset
   var left_out: Size? = none
   var is_pasting = false
+  var typed_ahead = "1"
 
   live dots = cloud(first_dataset.points)
+  live forecast_time = @loaded.forecast_time(read_ahead(@typed_ahead))
   live results = Audit(Dataset { ..@loaded, points: @dots.points })
   live shown = @results.showing(@left_out)
   live median = median_line(@shown.kept)
@@ -31,6 +34,7 @@ pub view Workbench() {
       and next.points.size == @loaded.points.size
     @loaded = next
     @left_out = none
+    @typed_ahead = "1"
     if can_glide { @dots.glide(next.points) } else { @dots.jump(next.points) }
   }
 
@@ -68,12 +72,18 @@ pub view Workbench() {
         if @loaded.frame.across.period is none {
           <Reading
             label="Its height at zero"
-            value={@loaded.intercept_of(@shown.line)}
+            value={@loaded.height_of(@shown.line, 0)}
             tone={:best}
           />
         }
         <Slope label="Median slope" dataset={@loaded} line={@median} tone={:median}/>
       </Readings>
+      if @loaded.frame.across.period is some(period) {
+        <AheadField period={period} typed={edit @typed_ahead}/>
+      }
+      if @forecast_time is some(time) {
+        <Forecasts dataset={@loaded} time={time} best={@shown.line} median={@median}/>
+      }
       if @results.line is not none {
         <AuditTable audit={@results} left_out={@left_out} on.choose={@left_out = value}/>
       }

@@ -47,7 +47,11 @@ pub fn Line.through(left: Point, right: Point) -> Line {
 
 pub fn Line.slope(self) -> Fraction { ratio(@rise, @run) }
 
-pub fn Line.height_at(self, x: Coordinate) -> Fraction { ratio(@rise * x + @base, @run) }
+pub fn Line.height_at(self, x: Coordinate) -> Fraction {
+  claim result.top() == @rise * x + @base and result.bottom() == @run
+
+  ratio(@rise * x + @base, @run)
+}
 
 // The total area of the squares that are drawn on the line's misses.
 pub fn Line.total_error(self, points: [Point]) -> Fraction {

@@ -1,0 +1,2 @@
+.ahead { display: flex; gap: 0.75rem; align-items: center }
+.ahead input { width: 5rem }

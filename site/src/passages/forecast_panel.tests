@@ -1,0 +1,115 @@
+import test_tabs { BrowserTab, css, open_tab, wait }
+import ./helpers { drag_to, half_year, handle_of, plot_rows, readings, verdict }
+
+with test_tabs
+
+// The time that both forecasts name, and then the least-squares one and the median one.
+fn forecasts(tab: BrowserTab) -> List<Text> {
+  times = tab.texts(css("#workbench dt"))
+    .filter_map(label => label.cut_text(" forecast for ").1.map(time => "{time}"))
+  if times.is_empty() { return [] }
+  expect times.size == 2 and times[0] == times[1]
+  times[..1] + readings(tab, "#workbench")[2..]
+}
+
+test "the forecast is for as many months ahead as are asked for, and isn't a point" {
+  tab = open_tab("/")
+  plot_rows(tab, half_year)
+  expect forecasts(tab) == ["Jul 2026", "104", "169"]
+  tab.type("Months ahead", "6")
+  expect forecasts(tab) == ["Dec 2026", "74.4", "206"]
+  tab.type("Months ahead", "100")
+  expect forecasts(tab) == ["Oct 2034", "−487", "911"]
+  expect tab.count(css("#workbench tbody tr")) == 6 and tab.count(css("#workbench .dot")) == 6
+  expect readings(tab, "#workbench")[0] == "−5.97 per month"
+}
+
+test "anything but a whole number from 1 to 100 gets a reason, until the next paste" {
+  set_time_limit(2m)
+  tab = open_tab("/")
+  plot_rows(tab, half_year)
+  for typed in ["0", "101", "1.5", "-1", "", "six", "99999999999999999999"] {
+    tab.type("Months ahead", typed)
+    tab.press("tab")
+    expect tab.texts(css("#workbench .alert"))
+      == ["For a forecast, give a whole number from 1 to 100."]
+    expect forecasts(tab).is_empty()
+  }
+
+  plot_rows(tab, half_year)
+  expect tab.value("Months ahead") == "1" and tab.count(css("#workbench .alert")) == 0
+}
+
+test "the forecasts follow a point that's left out or dragged, and keep their time" {
+  tab = open_tab("/")
+  plot_rows(tab, half_year)
+  tab.click("Leave out Jun 2026")
+  expect forecasts(tab) == ["Jul 2026", "175", "176"]
+  wait(1s)
+  tab.click("Leave out Jun 2026")
+  drag_to(tab, handle_of("#workbench", "Jun 2026"), "#workbench", 10.0, -20.0)
+  expect forecasts(tab) == ["Jul 2026", "184", "186"]
+}
+
+test "each kind of time has its own slope, field and forecast" {
+  set_time_limit(2m)
+  tab = open_tab("/")
+  for (rows, field, slope, time, height) in [
+    (
+      "|Sales / Mar-26|150 / 2026-01|130 / DECEMBER 2025|120 / Nov 2025|110",
+      "Months",
+      "10.0 per month",
+      "Apr 2026",
+      "160",
+    ),
+    ("Nov|10 / Dec|14 / Jan|15 / Feb|21", "Months", "3.40 per month", "Mar", "23.5"),
+    ("Q3 2025|10 / 2025 Q4|14 / Q2 2026|19", "Quarters", "2.93 per quarter", "Q3 2026", "22.1"),
+    ("Q3|0.25 / Q4|0.5", "Quarters", "0.250 per quarter", "Q1", "0.750"),
+    ("2028-02-27|10 / Feb 28, 2028|12 / 1-Mar-28|16", "Days", "2.00 per day", "2 Mar 2028", "18.0"),
+    ("1/31/26|120 / 2/28/26|135 / 3/31/26|128", "Months", "4.00 per month", "Apr 2026", "136"),
+  ] {
+    plot_rows(tab, rows)
+    expect tab.value("{field} ahead") == "1" and readings(tab, "#workbench")[0] == slope
+    expect forecasts(tab)[..2] == [time, height]
+  }
+}
+
+test "years get a forecast under the heading Year, and are plain numbers under another" {
+  tab = open_tab("/")
+  rows = "2019|1,200 / 2020|400 / 2021|1,350 / 2022|1,500"
+  plot_rows(tab, "Year|Sales / {rows}")
+  expect readings(tab, "#workbench")[0] == "185 per year" and tab.is_visible("Years ahead")
+  expect verdict(tab, "#workbench").contains("depends most on 2019.")
+  expect forecasts(tab)[..2] == ["2023", "1,575"]
+
+  plot_rows(tab, "Ads|Sales / {rows}")
+  expect readings(tab, "#workbench")[0] == "185" and not tab.is_visible("Years ahead")
+  expect verdict(tab, "#workbench").contains("depends most on Point 1.")
+  expect forecasts(tab).is_empty()
+}
+
+test "the same slashes are months one way round, and days the other" {
+  tab = open_tab("/")
+  for (order, slope, time) in [
+    ("Day first", "15.0 per month", "Apr 2026"),
+    ("Month first", "15.0 per day", "4 Jan 2026"),
+  ] {
+    plot_rows(tab, "1/1/2026|10 / 1/2/2026|20 / 1/3/2026|40")
+    wait(1s)
+    tab.click(order)
+    expect readings(tab, "#workbench")[0] == slope and forecasts(tab)[..2] == [time, "53.3"]
+  }
+}
+
+test "points that share one time get the explanation, and no forecast" {
+  tab = open_tab("/")
+  plot_rows(tab, "Leeds|Jan 2026|5 / York|Jan 2026|7")
+  expect verdict(tab, "#workbench").contains("the same horizontal position, Jan 2026.")
+  expect readings(tab, "#workbench") == ["None", "None"] and forecasts(tab).is_empty()
+
+  plot_rows(tab, "Leeds|Jan 2026|5 / York|Jan 2026|7 / Hull|Feb 2026|9")
+  expect readings(tab, "#workbench")[0] == "3.00 per month"
+  expect forecasts(tab) == ["Mar 2026", "12.0", "12.0"]
+  tab.click("Leave out Hull")
+  expect forecasts(tab) == ["Mar 2026", "None", "None"]
+}
