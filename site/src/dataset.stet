@@ -28,6 +28,21 @@ pub fn Dataset.forecast_time(self, ahead: Ahead?) -> Coordinate? {
   time_ahead(@points, try ahead)
 }
 
+// The same points, in a chart that has room for a later time.
+pub fn Dataset.reaching(self, time: Coordinate) -> Dataset {
+  claim result.frame.across.low <= time <= result.frame.across.high
+  claim every point in @points {
+    result.frame.across.low <= point.x <= result.frame.across.high
+  }
+
+  // A forecast never counts as a point.
+  claim result.points == @points and result.names == @names
+
+  (times, axis) = (@points.map(point => point.x) + [time], @frame.across)
+  across = Axis.around(times, axis.label, axis.places, axis.period)
+  Dataset { ..self, frame: Frame { ..@frame, across } }
+}
+
 // A slope in the units that the axes show, which may have different numbers of decimal places.
 fn Dataset.in_units(self, slope: Fraction) -> Fraction {
   slope.times(ratio(10.pow(@frame.across.places), 10.pow(@frame.up.places)))

@@ -1,23 +1,35 @@
 // The results of the influence test, as a drawing and as a sentence.
 import ../chart/chart { Chart, Name, Tag }
+import ../chart/forecast_mark { ForecastMark }
 import ../chart/marks { Dots, Squares, Tone, Trend }
 import ../chart/point_handles { Move, PointHandles }
 import ../dataset { Dataset }
 import ../rules/influence { Refit }
-import ../rules/line { Line }
+import ../rules/line { Coordinate, Line }
 import ./audit { Audit }
 import ./no_slope { NoSlope }
 import ./passage { Verdict }
 
 // Any children are drawn between the lines and the dots.
-pub view AuditChart(audit: Audit, left_out: Size?, on.move: Move, children: view() = view() {}) {
+pub view AuditChart(
+  audit: Audit,
+  left_out: Size?,
+  on.move: Move,
+  forecast_time: Coordinate? = none,
+  children: view() = view() {},
+) {
   (frame, points, names) = (audit.dataset.frame, audit.dataset.points, audit.dataset.names)
   named: Size? = if audit.leaders[..] is [only] and left_out != only { only } else { none }
 
   <Chart frame={frame} label="The best line, refitted without each point">
     <Refits audit={audit} left_out={left_out}/>
     children()
-    view marks() { <Marks audit={audit} left_out={left_out}/> }
+    view marks() {
+      if forecast_time is some(time) and audit.showing(left_out).line is some(line) {
+        <ForecastMark frame={frame} line={line} time={time}/>
+      }
+      <Marks audit={audit} left_out={left_out}/>
+    }
     view overlay() {
       <PointHandles frame={frame} points={points} names={names} on.move={on.move(value)}/>
       if named is some(at) {

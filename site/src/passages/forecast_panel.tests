@@ -1,5 +1,5 @@
 import test_tabs { BrowserTab, css, open_tab, wait }
-import ./helpers { drag_to, half_year, handle_of, plot_rows, readings, verdict }
+import ./helpers { drag_to, half_year, handle_of, middle_of, plot_rows, readings, verdict }
 
 with test_tabs
 
@@ -10,6 +10,11 @@ fn forecasts(tab: BrowserTab) -> List<Text> {
   if times.is_empty() { return [] }
   expect times.size == 2 and times[0] == times[1]
   times[..1] + readings(tab, "#workbench")[2..]
+}
+
+// The shapes that mark a forecast on the chart.
+fn marks(tab: BrowserTab) -> List<Str> {
+  ["diamond", "above", "below"].filter(shape => tab.count(css("#workbench .forecast.{shape}")) > 0)
 }
 
 test "the forecast is for as many months ahead as are asked for, and isn't a point" {
@@ -33,7 +38,7 @@ test "anything but a whole number from 1 to 100 gets a reason, until the next pa
     tab.press("tab")
     expect tab.texts(css("#workbench .alert"))
       == ["For a forecast, give a whole number from 1 to 100."]
-    expect forecasts(tab).is_empty()
+    expect forecasts(tab).is_empty() and marks(tab).is_empty()
   }
 
   plot_rows(tab, half_year)
@@ -111,5 +116,63 @@ test "points that share one time get the explanation, and no forecast" {
   expect readings(tab, "#workbench")[0] == "3.00 per month"
   expect forecasts(tab) == ["Mar 2026", "12.0", "12.0"]
   tab.click("Leave out Hull")
-  expect forecasts(tab) == ["Mar 2026", "None", "None"]
+  expect forecasts(tab) == ["Mar 2026", "None", "None"] and marks(tab).is_empty()
+}
+
+test "the diamond is at the forecast's time and height, on the scale of the dots" {
+  tab = open_tab("/")
+  plot_rows(tab, half_year)
+  for (ahead, height, is_june_in) in [(6, 74.41, true), (1, 104.27, true), (1, 174.6, false)] {
+    tab.type("Months ahead", "{ahead}")
+    if not is_june_in { tab.click("Leave out Jun 2026") }
+    dots = tab.bounding_boxes(css("#workbench .dot")).map(middle_of)
+    (january, may) = (dots[0], dots[4])
+    (x, y) = middle_of(tab.bounding_box(css("#workbench .forecast.diamond")))
+    expect (4.0 * (x - january.0) / (may.0 - january.0) - F64(5 + ahead)).abs() < 0.02
+    expect (120.0 + 38.0 * (y - january.1) / (may.1 - january.1) - height).abs() < 0.2
+  }
+}
+
+test "a forecast that's too high or low is an arrow at that edge, but not one just on it" {
+  tab = open_tab("/")
+  for (rows, shape, share) in [(half_year, "below", 1.0), ("Jan|110 / Feb|150", "above", 0.0)] {
+    plot_rows(tab, rows)
+    tab.type("Months ahead", "100")
+    expect marks(tab) == [shape]
+    plot = tab.bounding_box(css("#workbench .plot"))
+    (x, y) = middle_of(tab.bounding_box(css("#workbench .forecast")))
+    expect plot.x < x < plot.x + plot.width and plot.y < y < plot.y + plot.height
+    expect (y - plot.y - share * plot.height).abs() < 20.0
+  }
+
+  plot_rows(tab, "Jan|2 / Feb|1")
+  expect tab.texts(css("#workbench .ticks.up span"))[0] == "0" and marks(tab) == ["diamond"]
+}
+
+test "times on an axis are three or more, evenly spaced and apart, on a page that fits a phone" {
+  set_time_limit(3m)
+  tab = open_tab("/")
+  tab.resize(360, 900)
+  for (first, last, field) in [
+    ("20 May 2026", "22 May 2026", "Days"),
+    ("20 Mar 2026", "29 Nov 2026", "Days"),
+    ("2 Jan 1900", "31 Dec 2099", "Days"),
+    ("Mar 2026", "Jul 2026", "Months"),
+    ("Q1 2026", "Q1 2027", "Quarters"),
+    ("1900", "2099", "Years"),
+    ("Dec", "Jan", "Months"),
+  ] {
+    plot_rows(tab, "Year|Sales / {first}|-999999999 / {last}|999999999")
+    for ahead in ["1", "100"] {
+      tab.type("{field} ahead", ahead)
+      boxes = tab.bounding_boxes(css("#workbench .ticks.across span"))
+      middles = boxes.map(box => middle_of(box).0)
+      expect boxes.size >= 3 and boxes.all(box => 0.0 <= box.x and box.x + box.width <= 360.0)
+      expect not tab.overflows_horizontally(css("html"))
+      for at in 1..boxes.size {
+        expect boxes[at].x - boxes[at - 1].x - boxes[at - 1].width >= 4.0
+        expect (middles[at] - middles[at - 1] - (middles[1] - middles[0])).abs() < 1.0
+      }
+    }
+  }
 }

@@ -23,7 +23,8 @@ pub view Workbench() {
 
   live dots = cloud(first_dataset.points)
   live forecast_time = @loaded.forecast_time(read_ahead(@typed_ahead))
-  live results = Audit(Dataset { ..@loaded, points: @dots.points })
+  live framed = if @forecast_time is some(time) { @loaded.reaching(time) } else { @loaded }
+  live results = Audit(Dataset { ..@framed, points: @dots.points })
   live shown = @results.showing(@left_out)
   live median = median_line(@shown.kept)
 
@@ -45,9 +46,14 @@ pub view Workbench() {
       "in the last chart that you put a line on."
     </p>
     view picture() {
-      <AuditChart audit={@results} left_out={@left_out} on.move={@dots.move(value.at, value.to)}>
+      <AuditChart
+        audit={@results}
+        left_out={@left_out}
+        forecast_time={@forecast_time}
+        on.move={@dots.move(value.at, value.to)}
+      >
         if @median is some(median) {
-          <Trend stroke={@loaded.frame.stroke(median)} tone={:median}/>
+          <Trend stroke={@framed.frame.stroke(median)} tone={:median}/>
         }
       </AuditChart>
       if not @loaded.rounded.is_empty() {
