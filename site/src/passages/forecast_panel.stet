@@ -1,8 +1,9 @@
 // The forecast's field and figures, for a chart that has time across.
 import ../dataset { Dataset }
 import ../rules/calendar { Period }
-import ../rules/forecast { Ahead, max_ahead }
+import ../rules/forecast { Ahead, max_ahead, spread_at }
 import ../rules/line { Coordinate, Line }
+import ./audit { Audit }
 import ./passage { Reading, Readings }
 
 pub fn read_ahead(typed: Str) -> Ahead? { Ahead.of(try typed.trim().to_int()) }
@@ -37,4 +38,28 @@ pub view Forecasts(dataset: Dataset, time: Coordinate, best: Line?, median: Line
       tone={:median}
     />
   </Readings>
+}
+
+// How far the forecast moves in the influence test.
+pub view ForecastRange(audit: Audit, time: Coordinate) {
+  live spread = spread_at(audit.refits, time)
+
+  <p class="range" role="status">
+    match @spread {
+      :lost(needed) => {
+        "There’s no range. Without {needed.map(at => audit.dataset.names[at]).join(" or without ")}, "
+        "no slope can be fitted, and so there’s no forecast."
+      }
+      :agreed => "All the refits agree. Leave out any one point, and the least-squares forecast stays exactly as it is."
+      :between(lowest, highest) => {
+        "With each point left out in turn, the least-squares forecast runs from "
+        "{forecast_without(audit, lowest, time)} to {forecast_without(audit, highest, time)}. "
+        "This shows how much one point matters, and isn’t a margin of error."
+      }
+    }
+  </p>
+}
+
+fn forecast_without(audit: Audit, at: Size, time: Coordinate) -> Text {
+  "{audit.dataset.height_of(audit.refits[at].line, time)} without {audit.dataset.names[at]}"
 }

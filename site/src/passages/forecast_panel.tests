@@ -12,6 +12,8 @@ fn forecasts(tab: BrowserTab) -> List<Text> {
   times[..1] + readings(tab, "#workbench")[2..]
 }
 
+fn range(tab: BrowserTab) -> Text { tab.texts(css("#workbench .range")).join(" ") }
+
 // The shapes that mark a forecast on the chart.
 fn marks(tab: BrowserTab) -> List<Str> {
   ["diamond", "above", "below"].filter(shape => tab.count(css("#workbench .forecast.{shape}")) > 0)
@@ -38,7 +40,7 @@ test "anything but a whole number from 1 to 100 gets a reason, until the next pa
     tab.press("tab")
     expect tab.texts(css("#workbench .alert"))
       == ["For a forecast, give a whole number from 1 to 100."]
-    expect forecasts(tab).is_empty() and marks(tab).is_empty()
+    expect forecasts(tab).is_empty() and marks(tab).is_empty() and range(tab) == ""
   }
 
   plot_rows(tab, half_year)
@@ -110,7 +112,8 @@ test "points that share one time get the explanation, and no forecast" {
   tab = open_tab("/")
   plot_rows(tab, "Leeds|Jan 2026|5 / York|Jan 2026|7")
   expect verdict(tab, "#workbench").contains("the same horizontal position, Jan 2026.")
-  expect readings(tab, "#workbench") == ["None", "None"] and forecasts(tab).is_empty()
+  expect readings(tab, "#workbench") == ["None", "None"]
+  expect forecasts(tab).is_empty() and marks(tab).is_empty() and range(tab) == ""
 
   plot_rows(tab, "Leeds|Jan 2026|5 / York|Jan 2026|7 / Hull|Feb 2026|9")
   expect readings(tab, "#workbench")[0] == "3.00 per month"
@@ -175,4 +178,59 @@ test "times on an axis are three or more, evenly spaced and apart, on a page tha
       }
     }
   }
+}
+
+test "the range names whose absence gives each end, whichever point is left out" {
+  tab = open_tab("/")
+  plot_rows(tab, half_year)
+  sentence = range(tab)
+  expect sentence.ends_with(
+    "from 76.6 without May 2026 to 175 without Jun 2026. This shows how much one point matters, and isn’t a margin of error."
+  )
+  tab.click("Leave out Jun 2026")
+  expect range(tab) == sentence
+  tab.type("Months ahead", "6")
+  expect range(tab).contains("from 21.3 without May 2026 to 220 without Jun 2026.")
+  tab.type("Months ahead", "100")
+  expect range(tab).contains("from −1,098 without Jan 2026 to 1,076 without Jun 2026.")
+
+  tab.type("Months ahead", "1")
+  drag_to(tab, handle_of("#workbench", "Jun 2026"), "#workbench", 10.0, -20.0)
+  expect range(tab).contains("from 175 without Jun 2026 to 187 without May 2026.")
+}
+
+test "in a tie for either end of the range, the earliest row is named" {
+  tab = open_tab("/")
+  plot_rows(
+    tab,
+    "York|Feb-26|1 / Hull|Feb-26|1 / Leeds|Feb-26|7 / Bath|Feb-26|7 / Ely|Jan-26|2 / Rye|Jan-26|2",
+  )
+  expect range(tab).contains("from 4.00 without Leeds to 8.00 without York.")
+}
+
+test "there's no range if the refits agree, or if one has no slope" {
+  tab = open_tab("/")
+  plot_rows(tab, "|Sales / Mar-26|150 / 2026-01|130 / DECEMBER 2025|120 / Nov 2025|110")
+  expect verdict(tab, "#workbench").starts_with("No one point matters.")
+  expect range(tab).starts_with("All the refits agree.")
+  plot_rows(tab, "Leeds|Jan 2026|5 / York|Jan 2026|7 / Hull|Feb 2026|9")
+  expect range(tab)
+    == "There’s no range. Without Hull, no slope can be fitted, and so there’s no forecast."
+  plot_rows(tab, "Jan|5 / Feb|7")
+  expect range(tab).starts_with("There’s no range. Without Jan or without Feb,")
+
+  // These differ by less than the digits that are shown.
+  plot_rows(tab, "Jan|100 / Feb|200 / Mar|300.01")
+  expect range(tab).contains("from 400 without Mar to 400 without Jan.")
+}
+
+test "the most rows, over two centuries and with the largest numbers, get a forecast" {
+  set_time_limit(2m)
+  tab = open_tab("/")
+  rows = List.filled_by(100, i => "{1901 + 2 * i}-12-30|{i * i * 204_060 - 999_999_999}")
+  plot_rows(tab, rows.join(" / "))
+  tab.type("Days ahead", "100")
+  expect forecasts(tab) == ["9 Apr 2100", "672,785,828", "630,341,035"]
+  expect range(tab)
+    .contains("from 659,221,779 without 2099-12-30 to 679,479,448 without 1901-12-30.")
 }

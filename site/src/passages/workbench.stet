@@ -10,7 +10,7 @@ import ../rules/median_slopes { median_line }
 import ./audit { Audit }
 import ./audit_chart { AuditChart, AuditVerdict }
 import ./audit_table { AuditTable }
-import ./forecast_panel { AheadField, Forecasts, read_ahead }
+import ./forecast_panel { AheadField, ForecastRange, Forecasts, read_ahead }
 import ./passage { Passage, Reading, Readings }
 
 const first_dataset = Quartet.scatter.dataset()
@@ -89,6 +89,7 @@ pub view Workbench() {
       }
       if @forecast_time is some(time) {
         <Forecasts dataset={@loaded} time={time} best={@shown.line} median={@median}/>
+        <ForecastRange audit={@results} time={time}/>
       }
       if @results.line is not none {
         <AuditTable audit={@results} left_out={@left_out} on.choose={@left_out = value}/>
