@@ -91,6 +91,10 @@ pub fn read_sheet(text: Str, answer: FirstRow? = none, order: DateOrder? = none)
 }
 
 fn is_heading(entry: Entry, below: [Entry], answer: FirstRow?) -> Bool fails Unsure {
+  claim if is_time(entry.across) and below.size > 0 and is_time(below[0].across) {
+    succeeds and not result
+  }
+
   is_above_times = has_times(entry.across, below.map(row => row.across))
   if is_above_times and is_time(entry.across) { return false }
 

@@ -1,7 +1,9 @@
 // A forecast, which is a line's height at a time after all the points.
-import ./fraction { Fraction }
+import ./fraction { Fraction, is_less, order_has_no_gap }
 import ./influence { Refit }
 import ./line { Coordinate, Line, Point }
+
+part proofs/forecast
 
 pub const max_ahead = 100
 
@@ -66,15 +68,33 @@ pub fn spread_at(refits: [Refit], time: Coordinate) -> Spread {
 
   if not needed.is_empty() { return :lost(needed) }
 
-  heights = refits.map(refit => refit.line?.height_at(time) else panic("each has a slope"))
-  (lowest, highest) = extremes(heights)
+  (lowest, highest) = extremes(heights_at(refits, time))
   if lowest == highest { :agreed } else { :between(lowest, highest) }
+}
+
+fn heights_at(refits: [Refit], time: Coordinate) -> List<Fraction> {
+  claim result.size == refits.size
+  claim every a in 0..refits.size {
+    every b in 0..refits.size {
+      is_lower(refits[a].line, refits[b].line, time) == is_less(result[a], result[b])
+    }
+  }
+
+  refits.map(refit => refit.line?.height_at(time) else panic("each has a slope"))
 }
 
 // The positions of the first of the lowest, and the first of the highest.
 fn extremes(heights: [Fraction]) -> (Size, Size) {
+  require heights.size > 0
+  claim is_first_lowest(heights, result.0, heights.size)
+  claim is_first_highest(heights, result.1, heights.size)
+
   var lowest: Size = 0, highest: Size = 0
   for at, height in heights {
+    invariant is_first_lowest(heights, lowest, at) and is_first_highest(heights, highest, at)
+
+    proof each_takes_a_side(heights, height, heights[lowest])
+    proof each_takes_a_side(heights, heights[highest], height)
     if height.is_below(heights[lowest]) { lowest = at }
     if heights[highest].is_below(height) { highest = at }
   }
