@@ -46,7 +46,6 @@
 }
 
 .tag {
-  max-width: 100%;
   margin-top: -1.1rem;
   padding: 0.1rem 0.45rem;
   background: var(--foreground);

@@ -56,15 +56,24 @@ view Grid(frame: Frame) {
 }
 
 // A few words above or below a spot. They slide inward as it nears a side, to stay over the chart.
-pub view Tag(frame: Frame, spot: Spot, text: Str, is_below: Bool = false) {
+// With `keeps_left`, they end at any spot in the chart's right half, and so cover nothing after it.
+pub view Tag(
+  frame: Frame,
+  spot: Spot,
+  text: Str,
+  is_below: Bool = false,
+  keeps_left: Bool = false,
+) {
   across = spot.x / width * 100.0
+  room = if keeps_left { max(across, 50.0) } else { 100.0 }
 
   <span
     class="tag"
     class.below={is_below}
     style.left="{across}%"
     style.top="{spot.y / frame.height * 100.0}%"
-    style.translate="{-across}% -100%"
+    style.max-width="{room}%"
+    style.translate="{-across / room * 100.0}% -100%"
   >
     {text}
   </span>

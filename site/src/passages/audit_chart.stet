@@ -43,6 +43,7 @@ pub view AuditChart(
           spot={frame.spot(points[at])}
           text="Without {names[at]}"
           is_below={is_below}
+          keeps_left={forecast_time is not none}
         />
       }
     }

@@ -234,3 +234,17 @@ test "the most rows, over two centuries and with the largest numbers, get a fore
   expect range(tab)
     .contains("from 659,221,779 without 2099-12-30 to 679,479,448 without 1901-12-30.")
 }
+
+test "the tag on a point that's left out keeps clear of the forecast, and inside the chart" {
+  tab = open_tab("/")
+  tab.resize(360, 900)
+  long_name = "Llanfairpwllgwyngyll".repeat(3)
+  plot_rows(tab, "{long_name}|Jan|10 / |Feb|21 / |Mar|29 / |Apr|42 / |May|48")
+  for name in ["May", "Mar", long_name] {
+    tab.click(css("#workbench [aria-label='Leave out {name}']"))
+    (plot, tag) =
+      (tab.bounding_box(css("#workbench .plot")), tab.bounding_box(css("#workbench .tag")))
+    expect plot.x - 1.0 < tag.x
+      and tag.x + tag.width < tab.bounding_box(css("#workbench .forecast")).x
+  }
+}
