@@ -66,7 +66,11 @@ pub fn read_sheet(text: Str, answer: FirstRow? = none, order: DateOrder? = none)
   xs = if times is some(found) {
     Column { coordinates: found.coordinates, places: 0, is_rounded: false }
   } else {
-    read_column(headings.across, across_cells)
+    read_column(
+      headings.across,
+      across_cells,
+      example: "1234.5, or as a time like Jan 2026 or 31 Jan 2026",
+    )
   }
 
   ys = read_column(headings.up, entries.map(entry => entry.up))
@@ -243,8 +247,8 @@ fn entry_of(row: [Text], width: Size, separator: csv.Separator) -> Entry fails U
   }
 }
 
-fn read_column(label: Str, cells: [Text]) -> Column fails Unreadable {
-  numbers = cells.map(cell => read_number(cell) else fail not_a_number(cell))
+fn read_column(label: Str, cells: [Text], example: Str = "1234.5") -> Column fails Unreadable {
+  numbers = cells.map(cell => read_number(cell) else fail not_a_number(cell, example))
   if find_clash(numbers.map(number => number.unit)) is some((first, second)) {
     fail Unreadable {
       reason: "The column “{label}” mixes units, as in “{cells[first]}” and “{cells[second]}”. Put all its numbers in one unit.",
@@ -261,7 +265,7 @@ fn read_column(label: Str, cells: [Text]) -> Column fails Unreadable {
   }
 }
 
-fn not_a_number(cell: Str) -> Unreadable {
+fn not_a_number(cell: Str, example: Str) -> Unreadable {
   if cell.is_empty() { return empty_cell }
-  Unreadable { reason: "“{cell}” isn’t a number that this page can read. Write it like 1234.5." }
+  Unreadable { reason: "“{cell}” isn’t a number that this page can read. Write it like {example}." }
 }

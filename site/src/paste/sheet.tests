@@ -145,6 +145,7 @@ expect refusal("2027-02-28\t1\n2027-02-29\t2").starts_with("“2027-02-29”")
 expect refusal("Jan 2026\t1\nFeb 2026\t2\nQ2 2026\t4").starts_with("“Q2 2026”")
 expect refusal("Jan\t1\nFeb\t2\nTotal\t3").starts_with("“Total”")
 expect refusal("Jan 12\t1\nJan 19\t2").starts_with("“Jan 12”")
+expect refusal("Jan 12\t1").contains("as a time") and not refusal("1\tJan 12").contains("as a time")
 expect refusal("13/1/2026\t1\n1/14/2026\t2").contains("“1/14/2026”")
 expect refusal("Mar\t1\nFeb\t2\nJan\t4").contains("need their years")
 expect refusal("1\tJan 2026").starts_with("“Jan 2026” isn’t a number")
