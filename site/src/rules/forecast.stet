@@ -1,9 +1,7 @@
 // A forecast, which is a line's height at a time after all the points.
-import ./fraction { Fraction, is_less, order_has_no_gap }
+import ./fraction { Fraction, is_less }
 import ./influence { Refit }
 import ./line { Coordinate, Line, Point }
-
-part proofs/forecast
 
 pub const max_ahead = 100
 
@@ -83,6 +81,19 @@ fn heights_at(refits: [Refit], time: Coordinate) -> List<Fraction> {
   refits.map(refit => refit.line?.height_at(time) else panic("each has a slope"))
 }
 
+// Whether none of the first `count` heights is below this one, and all before it are above it.
+spec fn is_first_lowest(heights: [Fraction], at: Size, count: Size) -> Bool {
+  at < heights.size
+    and (every i in 0..count { not is_less(heights[i], heights[at]) })
+    and every i in 0..at { is_less(heights[at], heights[i]) }
+}
+
+spec fn is_first_highest(heights: [Fraction], at: Size, count: Size) -> Bool {
+  at < heights.size
+    and (every i in 0..count { not is_less(heights[at], heights[i]) })
+    and every i in 0..at { is_less(heights[i], heights[at]) }
+}
+
 // The positions of the first of the lowest, and the first of the highest.
 fn extremes(heights: [Fraction]) -> (Size, Size) {
   require heights.size > 0
@@ -93,8 +104,6 @@ fn extremes(heights: [Fraction]) -> (Size, Size) {
   for at, height in heights {
     invariant is_first_lowest(heights, lowest, at) and is_first_highest(heights, highest, at)
 
-    proof each_takes_a_side(heights, height, heights[lowest])
-    proof each_takes_a_side(heights, heights[highest], height)
     if height.is_below(heights[lowest]) { lowest = at }
     if heights[highest].is_below(height) { highest = at }
   }
