@@ -10,7 +10,8 @@ line. In eight short passages, you:
 5. compare a line that's built from median slopes;
 6. refit without each month in turn, and see which one the conclusion depends on most;
 7. squeeze the dots into a column, where no slope can be fitted;
-8. run the influence test on Anscombe's quartet, or on cells pasted from your own spreadsheet.
+8. run the influence test on Anscombe's quartet, or on cells pasted from your own spreadsheet, with
+   a forecast if they have time across.
 
 Drag anything that has a ring, or Tab to it and use the arrow keys. Shift takes larger steps.
 Nothing is saved or sent anywhere.
@@ -112,6 +113,16 @@ on a tolerance. These are proved for any points:
 - Two cells that disagree are found exactly when a column mixes units. Reading a cell's sign, and
   refusing the sheet, are only tested.
 - A pasted column's axis holds all its points, and doesn't go below zero unless one of them does.
+- **Once cells are read as dates, any two are placed as many days, months, quarters or years apart
+  as the calendar says.** Months and quarters with no year are placed exactly when they come in
+  turn, with none twice. If every row has a time across, a sheet that's accepted has a point for
+  each. Reading the cells, choosing the period and passing the places on are only tested.
+- There's a time to forecast exactly when there's time across, a slope, and a number from 1 to 100.
+  It's that far after the latest point, and a line's height there is exact. Making room for it on
+  the axis adds no point, and changes none.
+- **The range holds every refit's forecast, and each end is the earliest refit that gives it.** The
+  refits are said to agree exactly when they do. If any has no slope, there's no range, and just
+  those are picked to be named.
 - An exact figure is rounded to its nearest last digit, with a half going away from zero.
 
 Those proofs are about calls that return. It's also proved that **a pasted sheet has at most 100
@@ -137,6 +148,10 @@ that the ranking's big integers have enough stack.
 - That no pasted row is dropped, or changed without a note. Generated sheets are read back with each
   separator, and with headings, names, units, thousands and up to nine decimals. Longer decimals are
   compared with rounding by hand. A sheet with a mistake is refused, and so is a single column.
+- Reading and writing times, with the question about slashes and each refusal. Generated columns, in
+  every form that has a month or a quarter and a year, are compared with counting by hand.
+- That the forecast's readings, sentence, diamond and arrow show those answers, and follow a drag or
+  a left-out point. That dots with times don't move sideways, and that their axis fits a phone.
 - The map's rings, dragging, touch, keys, and fitting on a phone.
 
 All other arithmetic, such as a chart's axes and a line's total, is checked for overflow as it runs.
@@ -147,9 +162,9 @@ The tests show 100 rows of nine digits, whole or as decimals, and drag them to t
 - "The conclusion" is the slope, so a point's influence is how far the slope moves without it.
 - For the median line, two points in one column get no vote, and an even number of votes gives the
   mean of the middle two. Its height is the median of those of the parallels through each point.
-- Pasted cells are two columns of numbers, with optional headings and a leading column of names.
-  There may be 100 rows. A comma marks thousands, and blank rows are ignored. Anything else is
-  refused with a reason, and not skipped.
+- Pasted cells are two columns of numbers, or one of times and one of numbers, with optional
+  headings and a leading column of names. There may be 100 rows. A comma marks thousands, and blank
+  rows are ignored. Anything else is refused with a reason, and not skipped.
 - A number's nine digits are counted once it's given as many decimals as the rest of its column. The
   zero in "0.5" doesn't count, but zeros after the period do, so nine decimals is the most.
 - Cells are divided by tabs if the text has any, or else by semicolons, or else by commas. So a
@@ -162,6 +177,13 @@ The tests show 100 rows of nine digits, whole or as decimals, and drag them to t
 - If every row could be one number, like "1,200" or "Leeds, 1,200", the sheet is refused.
 - Ditto marks are refused. A quoted cell may have several lines, but is refused if it seems to hold
   a row of numbers, or both begins and ends with a separator or a line break.
+- Only the listed forms are times, so "Jan-2026" and "31-Jan-2026" are refused. "Jan 2026" above
+  "1 Feb 2026" is two kinds. Under "Year", a column stays numbers unless all are from 1900 to 2099.
+- Where commas divide the cells, "Jan 31, 2026" needs quotation marks. Without them, such rows are
+  refused, and not read as names with years across, unless they have three headings.
+- An empty heading titles its axis "Across" or "Up". If both are empty beside a name, the reader is
+  asked, since that may be a point with nothing filled in.
+- The ends of a range have the readings' digits, so two that barely differ can look the same.
 - A slope is shown to the cent or to three digits, and in a verdict to as many as show its change.
 - A point that's left out is a dashed ring, which is orange only if the point matters most.
 - The table shortens a long name, and wraps a figure that's too long for its column.
