@@ -78,6 +78,27 @@ three letters, or "Sept". Years run from 1900 to 2099, and two digits mean 20xx.
   row is named. It shows how much one point matters, and isn't a margin of error. If all the refits
   agree exactly, the page says so. If any has no slope, it names those points and gives no range.
 
+### Leaving out the latest time
+
+- A button by the forecast leaves out the point at the latest time, by the calendar, as pressing its
+  row does. It shows as pressed exactly while that time is left out, and a second press puts it
+  back. The verdict, the table's figures, the range and the forecast's time stay as they are.
+- **The button, the table and the chart never disagree about what's left out.**
+- It's disabled, with a reason, if the points have no slope, or if several share the latest time,
+  since an influence test leaves out exactly one point. Their rows still leave out one at a time.
+  It works even while the number of periods ahead is refused.
+
+## Points that share a name
+
+- Each has its time added wherever it's named, as in "Leeds, Mar 2026". If there's no time, or it
+  doesn't help, the point has its place among all the points instead, as in "Leeds, point 3".
+- A time doesn't help a point if another of that name has it too, or if the result was pasted as
+  some other point's name. The rest of that name still get their times.
+- Names are the same whatever their capitals or the spacing between their words, and each keeps its
+  own spelling. The name that the page gives to a point with none counts too.
+- **Points that were pasted under one name can be told apart, and naming them changes no figure.**
+  Where the table or the chart shortens a name, the added part still shows.
+
 ## The rules, and what's proved
 
 Points are whole numbers of an axis's smallest step, and fits are exact fractions, so no rule rests
