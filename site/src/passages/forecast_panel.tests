@@ -1,18 +1,9 @@
 import test_tabs { BrowserTab, css, open_tab, wait }
-import ./helpers { drag_to, half_year, handle_of, middle_of, plot_rows, readings, verdict }
-
-with test_tabs
-
-// The time that both forecasts name, and then the least-squares one and the median one.
-fn forecasts(tab: BrowserTab) -> List<Text> {
-  times = tab.texts(css("#workbench dt"))
-    .filter_map(label => label.cut_text(" forecast for ").1.map(time => "{time}"))
-  if times.is_empty() { return [] }
-  expect times.size == 2 and times[0] == times[1]
-  times[..1] + readings(tab, "#workbench")[2..]
+import ./helpers {
+  drag_to, forecasts, half_year, handle_of, middle_of, plot_rows, range, readings, verdict,
 }
 
-fn range(tab: BrowserTab) -> Text { tab.texts(css("#workbench .range")).join(" ") }
+with test_tabs
 
 // The shapes that mark a forecast on the chart.
 fn marks(tab: BrowserTab) -> List<Str> {

@@ -8,6 +8,17 @@ pub fn verdict(tab: BrowserTab, passage: Str) -> Text {
   tab.texts(css("{passage} .verdict")).join(" ")
 }
 
+// The time that both forecasts name, and then the least-squares one and the median one.
+pub fn forecasts(tab: BrowserTab) -> List<Text> {
+  times = tab.texts(css("#workbench dt"))
+    .filter_map(label => label.cut_text(" forecast for ").1.map(time => "{time}"))
+  if times.is_empty() { return [] }
+  expect times.size == 2 and times[0] == times[1]
+  times[..1] + readings(tab, "#workbench")[2..]
+}
+
+pub fn range(tab: BrowserTab) -> Text { tab.texts(css("#workbench .range")).join(" ") }
+
 // Some attributes of one shape, each to the nearest drawing unit.
 pub fn measure(tab: BrowserTab, selector: Str, names: [Str]) -> List<Int> {
   names.map(name => {

@@ -11,6 +11,7 @@ import ./audit { Audit }
 import ./audit_chart { AuditChart, AuditVerdict }
 import ./audit_table { AuditTable }
 import ./forecast_panel { AheadField, ForecastRange, Forecasts, read_ahead }
+import ./latest_button { LatestButton }
 import ./passage { Passage, Reading, Readings }
 
 const first_dataset = Quartet.scatter.dataset()
@@ -86,6 +87,12 @@ pub view Workbench() {
       </Readings>
       if @loaded.frame.across.period is some(period) {
         <AheadField period={period} typed={edit @typed_ahead}/>
+        <LatestButton
+          period={period}
+          points={@results.dataset.points}
+          left_out={@left_out}
+          on.choose={@left_out = value}
+        />
       }
       if @forecast_time is some(time) {
         <Forecasts dataset={@loaded} time={time} best={@shown.line} median={@median}/>
