@@ -4,13 +4,14 @@ import ./rules/forecast { Ahead, time_ahead }
 import ./rules/fraction { Fraction, ratio }
 import ./rules/least_squares { best_line, share_one_x }
 import ./rules/line { Coordinate, Line, Point }
+import ./rules/point_name { PointName }
 import ./story { dollars }
 
 // `rounded` has the axes of any pasted columns that were rounded to fit.
 pub data Dataset {
   frame: Frame,
   points: List<Point>,
-  names: List<Text>,
+  names: List<PointName>,
   is_money: Bool = false,
   rounded: List<Axis> = [],
 }

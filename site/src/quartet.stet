@@ -2,6 +2,7 @@
 import ./chart/frame { Axis, Frame }
 import ./dataset { Dataset }
 import ./rules/line { Point }
+import ./rules/point_name { PointName }
 
 const spread_out = [10, 8, 13, 9, 11, 14, 6, 4, 12, 7, 5]
 const stacked = [8, 8, 8, 8, 8, 8, 8, 19, 8, 8, 8]
@@ -29,6 +30,6 @@ pub fn Quartet.dataset(self) -> Dataset {
   Dataset {
     frame: shared_frame,
     points: List.filled_by(@xs.size, i => Point { x: @xs[i] * 100, y: hundredths(self)[i] }),
-    names: List.filled_by(@xs.size, i => "Point {i + 1}"),
+    names: List.filled_by(@xs.size, i => PointName { given: "Point {i + 1}" }),
   }
 }

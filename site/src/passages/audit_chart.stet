@@ -31,9 +31,9 @@ pub view AuditChart(
       <Marks audit={audit} left_out={left_out}/>
     }
     view overlay() {
-      <PointHandles frame={frame} points={points} names={names} on.move={on.move(value)}/>
+      <PointHandles frame={frame} points={points} names={names.map(name => name.full())} on.move={on.move(value)}/>
       if named is some(at) {
-        <Name frame={frame} spot={frame.spot(points[at])} text={names[at]}/>
+        <Name frame={frame} spot={frame.spot(points[at])} text={names[at].full()}/>
       }
       if left_out is some(at) {
         // The tag keeps to the far side from the named point, so as not to cover it.
@@ -41,7 +41,7 @@ pub view AuditChart(
         <Tag
           frame={frame}
           spot={frame.spot(points[at])}
-          text="Without {names[at]}"
+          text="Without {names[at].full()}"
           is_below={is_below}
           keeps_left={forecast_time is not none}
         />
@@ -91,12 +91,12 @@ pub view AuditVerdict(audit: Audit) {
       match audit.leaders[..] {
         [] => "No one point matters. Leave out any of them, and the slope stays exactly as it is."
         [at] => {
-          "The conclusion depends most on " <b class="yours">{audit.dataset.names[at]}</b>
+          "The conclusion depends most on " <b class="yours">{audit.dataset.names[at].full()}</b>
           ". Without it, {consequence(audit.dataset, line, audit.refits[at])}."
         }
         else => {
           "The conclusion depends most, and equally, on "
-          <b class="yours">{listed(audit.leaders.map(at => audit.dataset.names[at]))}</b> "."
+          <b class="yours">{listed(audit.leaders.map(at => audit.dataset.names[at].full()))}</b> "."
           if audit.refits.size == 2 {
             " Without either, only one point is left, so no slope can be fitted."
           }

@@ -19,13 +19,13 @@ const total_loss = F64.max_value()
 
 fn rows_of(audit: Audit) -> List<Row> {
   claim result.size == if audit.line is none { 0 } else { audit.dataset.points.size }
-  claim every at, row in result { row.at == at and row.name == audit.dataset.names[at] }
+  claim every at, row in result { row.at == at and row.name == audit.dataset.names[at].full() }
 
   line = audit.line else return []
   List.filled_by(audit.refits.size, at => {
     refit = audit.refits[at].line
     change = refit.map(without => swing(line, without).abs().to_float()) else total_loss
-    Row { at, name: audit.dataset.names[at], slope: refit?.slope().to_float(), change }
+    Row { at, name: audit.dataset.names[at].full(), slope: refit?.slope().to_float(), change }
   })
 }
 

@@ -149,15 +149,23 @@ test "points that share a name have a row each, and a lost slope sorts as the la
   tab = open_tab("/")
   plot(tab, "Leeds, 5, 9\nLeeds, 1, 1\nLeeds, 1, 2\nLeeds, 1, 6")
   sort(tab, "Change")
-  expect drawn_rows(tab)
-    == ["Leeds 1.38 −0.125", "Leeds 1.25 −0.250", "Leeds 1.88 +0.375", "Leeds None Lost"]
-  tab.click(in_row("1.88", "Leave out Leeds"))
+  expect drawn_rows(tab) == [
+    "Leeds, point 3 1.38 −0.125",
+    "Leeds, point 2 1.25 −0.250",
+    "Leeds, point 4 1.88 +0.375",
+    "Leeds, point 1 None Lost",
+  ]
+  tab.click(in_row("1.88", "Leave out Leeds, point 4"))
   expect readings(tab, "#workbench")[0] == "1.88" and tab.count(css("#workbench .dot")) == 3
 
   sort(tab, "Slope")
-  expect drawn_rows(tab)
-    == ["Leeds 1.25 −0.250", "Leeds 1.38 −0.125", "Leeds 1.88 +0.375", "Leeds None Lost"]
-  expect tab.texts(css("#workbench tr:has([aria-pressed=true])")) == ["Leeds 1.88 +0.375"]
+  expect drawn_rows(tab) == [
+    "Leeds, point 2 1.25 −0.250",
+    "Leeds, point 3 1.38 −0.125",
+    "Leeds, point 4 1.88 +0.375",
+    "Leeds, point 1 None Lost",
+  ]
+  expect tab.texts(css("#workbench tr:has([aria-pressed=true])")) == ["Leeds, point 4 1.88 +0.375"]
 }
 
 test "a sorted table follows a dragged month, and the same month stays left out" {

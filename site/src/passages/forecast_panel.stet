@@ -47,7 +47,7 @@ pub view ForecastRange(audit: Audit, time: Coordinate) {
   <p class="range" role="status">
     match @spread {
       :lost(needed) => {
-        "There’s no range. Without {needed.map(at => audit.dataset.names[at]).join(" or without ")}, "
+        "There’s no range. Without {needed.map(at => audit.dataset.names[at].full()).join(" or without ")}, "
         "no slope can be fitted, and so there’s no forecast."
       }
       :agreed => "All the refits agree. Leave out any one point, and the least-squares forecast stays exactly as it is."
@@ -61,5 +61,5 @@ pub view ForecastRange(audit: Audit, time: Coordinate) {
 }
 
 fn forecast_without(audit: Audit, at: Size, time: Coordinate) -> Text {
-  "{audit.dataset.height_of(audit.refits[at].line, time)} without {audit.dataset.names[at]}"
+  "{audit.dataset.height_of(audit.refits[at].line, time)} without {audit.dataset.names[at].full()}"
 }

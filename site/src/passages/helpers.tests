@@ -86,6 +86,9 @@ pub fn plot_rows(tab: BrowserTab, rows: Str) {
 // June is only half over.
 pub const half_year = "Month|Sales / Jan 2026|120 / Feb 2026|135 / Mar 2026|128 / Apr 2026|150 / May 2026|158 / Jun 2026|60"
 
+// One shop has three of the months.
+pub const mostly_leeds = "Leeds|Jan-26|10 / York|Feb-26|12 / Leeds|Mar-26|13 / Leeds|Apr-26|30"
+
 // London spends far more than the rest, and sells no more for it.
 pub const five_shops = """
   Shop\tAds\tSales

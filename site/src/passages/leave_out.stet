@@ -1,6 +1,7 @@
 // The sixth passage, which refits the line without each month in turn.
 import ../chart/cloud { cloud }
 import ../dataset { Dataset }
+import ../rules/point_name { PointName }
 import ../story { flop, month_names, months, wide_frame }
 import ./audit { Audit }
 import ./audit_chart { AuditChart, AuditVerdict }
@@ -8,12 +9,12 @@ import ./audit_table { AuditTable }
 import ./passage { Passage }
 
 const first_year = months + [flop]
+const names = month_names.map(given => PointName { given })
 
 pub view LeaveOut() {
   var left_out: Size? = none
   live year = cloud(first_year)
-  live results =
-    Audit(Dataset { frame: wide_frame, points: @year.points, names: month_names, is_money: true })
+  live results = Audit(Dataset { frame: wide_frame, points: @year.points, names, is_money: true })
 
   // Shows each refit, and comes to rest on the one that matters most.
   action tour() {

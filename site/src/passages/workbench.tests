@@ -1,7 +1,7 @@
 import test_tabs { css, open_tab, wait }
 import ./helpers {
-  cell_of, cells_field, drag_to, ends_of, five_shops, half_year, handle_of, middle_of, number_in,
-  orange_among, plot, plot_rows, readings, verdict,
+  cell_of, cells_field, drag_to, ends_of, five_shops, half_year, handle_of, middle_of, mostly_leeds,
+  number_in, orange_among, plot, plot_rows, range, readings, verdict,
 }
 
 with test_tabs
@@ -382,4 +382,31 @@ test "with time across, a dot moves only up and down" {
   expect tab.attribute(june, "data-tip") == "Jun 2026: Jun 2026 across, 61 up"
   drag_to(tab, june, "#workbench", 10.0, -20.0)
   expect tab.attribute(june, "data-tip") == "Jun 2026: Jun 2026 across, 180 up"
+}
+
+test "points that share a name have their times added wherever they're named" {
+  tab = open_tab("/")
+  plot_rows(tab, mostly_leeds)
+  names = tab.texts(css("#workbench td button"))
+  expect names == ["Leeds, Jan 2026", "York", "Leeds, Mar 2026", "Leeds, Apr 2026"]
+  expect verdict(tab, "#workbench").contains("depends most on Leeds, Apr 2026.")
+  expect orange_among(tab, "#workbench", names) == ["Leeds, Apr 2026"]
+  expect tab.texts(css("#workbench .plot .name")) == ["Leeds, Apr 2026"]
+  expect range(tab).contains("from 16.2 without Leeds, Apr 2026 to 36.3 without Leeds, Jan 2026.")
+  expect tab.attribute(handle_of("#workbench", "Leeds, Mar 2026"), "data-tip")
+    == "Leeds, Mar 2026: Mar 2026 across, 13 up"
+  tab.click("Leave out Leeds, Mar 2026")
+  expect tab.texts(css("#workbench .tag")) == ["Without Leeds, Mar 2026"]
+
+  plot_rows(tab, "Leeds|Jan|5 / Leeds|Feb|7")
+  expect verdict(tab, "#workbench").contains("equally, on Leeds, Jan and Leeds, Feb.")
+  expect range(tab).contains("Without Leeds, Jan or without Leeds, Feb,")
+}
+
+test "with no times, points that share a name have their places added" {
+  tab = open_tab("/")
+  plot_rows(tab, "Leeds|1|1 / York|2|5 / Leeds|9|3")
+  expect tab.texts(css("#workbench td button")) == ["Leeds, point 1", "York", "Leeds, point 3"]
+  expect verdict(tab, "#workbench")
+    .ends_with("on Leeds, point 3. Without it, the slope moves from 0.0526 to 4.00.")
 }

@@ -5,6 +5,7 @@ import unicode
 import ../chart/frame { Axis, Frame }
 import ../dataset { Dataset }
 import ../rules/line { Point, max_points }
+import ../rules/point_name { tell_apart }
 import ./number { read_number }
 import ./rounding { Column, fit_column, max_digits }
 import ./time_cell { DateOrder, is_time }
@@ -77,6 +78,14 @@ pub fn read_sheet(text: Str, answer: FirstRow? = none, order: DateOrder? = none)
   across = Axis.around(xs.coordinates, headings.across, xs.places, times?.period)
   up = Axis.around(ys.coordinates, headings.up, ys.places)
 
+  given = List.filled_by(entries.size, i => if not entries[i].name.is_empty() {
+    entries[i].name
+  } else if times is none {
+    "Point {i + 1}"
+  } else {
+    entries[i].across
+  })
+
   var rounded = List<Axis>()
   if xs.is_rounded { rounded.push(across) }
   if ys.is_rounded { rounded.push(up) }
@@ -84,13 +93,7 @@ pub fn read_sheet(text: Str, answer: FirstRow? = none, order: DateOrder? = none)
     frame: Frame { across, up },
     rounded,
     points: List.filled_by(entries.size, i => Point { x: xs.coordinates[i], y: ys.coordinates[i] }),
-    names: List.filled_by(entries.size, i => if not entries[i].name.is_empty() {
-      entries[i].name
-    } else if times is none {
-      "Point {i + 1}"
-    } else {
-      entries[i].across
-    }),
+    names: tell_apart(given, xs.coordinates.map(x => across.period?.written(x))),
   }
 }
 

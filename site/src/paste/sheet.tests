@@ -7,7 +7,7 @@ fn refusal(text: Str, answer: FirstRow? = :point) -> Text {
 
 test "cells from a spreadsheet keep their headings, names and decimals" {
   found = read_sheet("Shop\tStaff\tProfit\r\nLeeds\t12\t$1,200.5\r\n\t\t\r\nYork\t7\t-$30.25\r\n")
-  expect found.names == ["Leeds", "York"]
+  expect found.names.map(name => name.full()) == ["Leeds", "York"]
   expect found.points == points_at([(12, 120_050), (7, -3025)])
   expect found.frame.across == Axis { label: "Staff", low: 6, high: 13, step: 1, places: 0 }
   expect found.frame.up.label == "Profit" and found.frame.up.places == 2
@@ -21,17 +21,20 @@ test "a heading in any alphabet may have a number in it" {
 test "a no-break space is a space" {
   text = "~Leeds~\t~12~€\t30~%~\n~\t~\t~\nYork\t€~7\t5~%".replace("~", each("\u{a0}", "\u{202f}"))
   found = read_sheet(text)
-  expect found.names == ["Leeds", "York"] and found.points == points_at([(12, 30), (7, 5)])
+  expect found.names.map(name => name.full()) == ["Leeds", "York"]
+    and found.points == points_at([(12, 30), (7, 5)])
 }
 
 test "the first of three columns names the points, even if it holds numbers" {
   found = read_sheet("2025\t2\t9\n2026\t4\t3")
-  expect found.names == ["2025", "2026"] and found.points == points_at([(2, 9), (4, 3)])
+  expect found.names.map(name => name.full()) == ["2025", "2026"]
+    and found.points == points_at([(2, 9), (4, 3)])
 }
 
 test "typed pairs need no headings or names" {
   found = read_sheet("1, 2\n\n3, 4.5")
-  expect found.names == ["Point 1", "Point 2"] and found.points == points_at([(1, 20), (3, 45)])
+  expect found.names.map(name => name.full()) == ["Point 1", "Point 2"]
+    and found.points == points_at([(1, 20), (3, 45)])
 }
 
 expect refusal(" \n").contains("no numbers")
@@ -113,7 +116,8 @@ test "a semicolon in one name isn't blamed on the headings" {
 test "two ditto marks don't swallow the row between them" {
   expect refusal("Leeds\t0\t0\n\"\t1\t2\n\"\t3\t4\nYork\t5\t7").contains("quotation marks")
   expect refusal("\"Leeds, 1, 2\nYork\", 3, 4").contains("quotation marks")
-  expect read_sheet("\"1 High St,\nLeeds\", 3, 4").names == ["1 High St,\nLeeds"]
+  expect read_sheet("\"1 High St,\nLeeds\", 3, 4").names.map(name => name.full())
+    == ["1 High St,\nLeeds"]
 }
 
 test "dittos in place of numbers don't lose a row or make up a point" {
@@ -135,10 +139,10 @@ test "the same word twice on top is asked about in any case, and two different w
 
 test "a point with no name is named by its time, as it was pasted" {
   found = read_sheet("Leeds\tMar-26\t1\n\tDECEMBER 2025\t2")
-  expect found.names == ["Leeds", "DECEMBER 2025"]
+  expect found.names.map(name => name.full()) == ["Leeds", "DECEMBER 2025"]
   expect found.points.map(point => found.frame.across.number(point.x)) == ["Mar 2026", "Dec 2025"]
-  expect read_sheet("Year, Sales\n2019, 5").names == ["2019"]
-  expect read_sheet("Ads, Sales\n2019, 5").names == ["Point 1"]
+  expect read_sheet("Year, Sales\n2019, 5").names.map(name => name.full()) == ["2019"]
+  expect read_sheet("Ads, Sales\n2019, 5").names.map(name => name.full()) == ["Point 1"]
 }
 
 expect refusal("2027-02-28\t1\n2027-02-29\t2").starts_with("“2027-02-29”")
@@ -360,7 +364,9 @@ test "no row is dropped or rounded, however the sheet is written" (
     expect is_exactly(found.points[at].x, across, row.x.digits, x_places)
     expect is_exactly(found.points[at].y, up, row.y.digits, y_places)
     is_named = layout.has_names and row.name != :blank
-    expect found.names[at] == if is_named { "{row.name.text}" } else { "Point {at + 1}" }
+    place = if rows.count(other => other.name == row.name) > 1 { ", point {at + 1}" } else { "" }
+    expect found.names[at].full()
+      == if is_named { "{row.name.text}{place}" } else { "Point {at + 1}" }
   }
 }
 

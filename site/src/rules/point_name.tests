@@ -1,0 +1,54 @@
+import ../paste/sheet { read_sheet }
+
+fn names_in(rows: Str) -> List<Text> {
+  read_sheet(rows.replace("|", "\t").replace(" / ", "\n")).names.map(name => name.full())
+}
+
+test "a shared name gets its time as the page writes it, and not as it was pasted" {
+  expect names_in("A|2026 q1|1 / B|Q1 2026|2 / A|Q4 2025|3") == ["A, Q1 2026", "B", "A, Q4 2025"]
+  expect names_in("A|2026-01-30|1 / A|31/1/26|2") == ["A, 30 Jan 2026", "A, 31 Jan 2026"]
+  expect names_in("A|2026-01-01|1 / A|2026-02-01|2") == ["A, Jan 2026", "A, Feb 2026"]
+  expect names_in("A|December|1 / A|January|2") == ["A, Dec", "A, Jan"]
+  expect names_in("Shop|Year|Sales / A|2025|1 / A|2026|2") == ["A, 2025", "A, 2026"]
+}
+
+test "a place counts the points, and not the headings or blank rows" {
+  expect names_in("Shop|Ads|Sales / B|1|1 / A|2025|1 / || / A|2026|2")
+    == ["B", "A, point 2", "A, point 3"]
+}
+
+test "just the points whose time doesn't help get their place" {
+  expect names_in("A|Jan-26|1 / A|Feb-26|2 / B|Feb-26|2 / A|2026-01|1")
+    == ["A, point 1", "A, Feb 2026", "B", "A, point 4"]
+  expect names_in("A|Jan-26|1 / A|Feb-26|2 / A, Feb 2026|Mar-26|3")
+    == ["A, Jan 2026", "A, point 2", "A, Feb 2026"]
+}
+
+test "the names that the page gives can be shared too" {
+  expect names_in("Jan-26|1 / Feb-26|2 / Jan-26|3 / 2026-01|4")
+    == ["Jan-26, point 1", "Feb-26", "Jan-26, point 3", "2026-01"]
+  expect names_in("Point 2|1|1 / |2|2") == ["Point 2, point 1", "Point 2, point 2"]
+}
+
+test "capitals and spacing don't make another name, but an accent does" {
+  expect names_in("Old Town|1|1 / OLD  TOWN|2|2 / Oldtown|3|3")
+    == ["Old Town, point 1", "OLD  TOWN, point 2", "Oldtown"]
+  expect names_in("Café|1|1 / Cafe\u{301}|2|2 / Cafe|3|3")
+    == ["Café, point 1", "Cafe\u{301}, point 2", "Cafe"]
+}
+
+data Sale { shop: u8, month: u8, amount: i16 }
+type Sales = List<Sale> where 1 <= it.size <= 100
+
+test "no two points read alike, and the figures are those of the sheet with no names" (
+  sales: Sales,
+  has_times: Bool,
+) {
+  figures =
+    sales.map(sale => "{if has_times { "2026-0" } else { "" }}{sale.month % 9 + 1}\t{sale.amount}")
+  shops = sales.map(sale => ["Leeds", "York", "Hull", ""][sale.shop % 4])
+  named = read_sheet(List.filled_by(sales.size, at => "{shops[at]}\t{figures[at]}").join("\n"))
+  plain = read_sheet(figures.join("\n"))
+  expect Set.of(named.names.map(name => name.full())).size == sales.size
+  expect named.points == plain.points and named.frame == plain.frame
+}
