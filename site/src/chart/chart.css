@@ -37,11 +37,9 @@
 
 .tag, .name {
   position: absolute;
-  overflow: hidden;
-  text-overflow: ellipsis;
+  width: max-content;
   border-radius: 0.3rem;
   font-weight: 600;
-  white-space: nowrap;
   pointer-events: none;
 }
 

@@ -60,7 +60,7 @@ view Grid(frame: Frame) {
 pub view Tag(
   frame: Frame,
   spot: Spot,
-  text: Str,
+  children: view(),
   is_below: Bool = false,
   keeps_left: Bool = false,
 ) {
@@ -75,18 +75,18 @@ pub view Tag(
     style.max-width="{room}%"
     style.translate="{-across / room * 100.0}% -100%"
   >
-    {text}
+    children()
   </span>
 }
 
 // A name in orange beside a spot, on the side that has more room.
-pub view Name(frame: Frame, spot: Spot, text: Str) {
+pub view Name(frame: Frame, spot: Spot, children: view()) {
   <span
     class="name yours"
     class.leftward={spot.x > width / 2.0}
     style.left="{spot.x / width * 100.0}%"
     style.top="{spot.y / frame.height * 100.0}%"
   >
-    {text}
+    children()
   </span>
 }

@@ -3,6 +3,7 @@ import ../chart/chart { Chart, Name, Tag }
 import ../chart/forecast_mark { ForecastMark }
 import ../chart/marks { Dots, Squares, Tone, Trend }
 import ../chart/point_handles { Move, PointHandles }
+import ../chart/short_name { ShortName }
 import ../dataset { Dataset }
 import ../rules/influence { Refit }
 import ../rules/line { Coordinate, Line }
@@ -31,9 +32,14 @@ pub view AuditChart(
       <Marks audit={audit} left_out={left_out}/>
     }
     view overlay() {
-      <PointHandles frame={frame} points={points} names={names.map(name => name.full())} on.move={on.move(value)}/>
+      <PointHandles
+        frame={frame}
+        points={points}
+        names={names.map(name => name.full())}
+        on.move={on.move(value)}
+      />
       if named is some(at) {
-        <Name frame={frame} spot={frame.spot(points[at])} text={names[at].full()}/>
+        <Name frame={frame} spot={frame.spot(points[at])}><ShortName name={names[at]}/></Name>
       }
       if left_out is some(at) {
         // The tag keeps to the far side from the named point, so as not to cover it.
@@ -41,10 +47,11 @@ pub view AuditChart(
         <Tag
           frame={frame}
           spot={frame.spot(points[at])}
-          text="Without {names[at].full()}"
           is_below={is_below}
           keeps_left={forecast_time is not none}
-        />
+        >
+          <ShortName prefix="Without " name={names[at]}/>
+        </Tag>
       }
     }
   </Chart>

@@ -7,11 +7,12 @@
 .refits :global(table) { table-layout: auto; width: 100%; min-width: 0 !important }
 .refits :global(td) { max-width: none; white-space: normal; overflow-wrap: anywhere }
 .refits :global(td:first-child) { width: 32%; max-width: 0 }
-button { display: block; max-width: 100%; overflow: hidden; text-overflow: ellipsis; white-space: nowrap }
+button { display: block; max-width: 100%; padding-block: 0.2rem; line-height: 1.25; white-space: normal }
 
 /* A row's button can be pressed anywhere in the row. */
 button::after { content: ""; position: absolute; inset: 0 }
-button[aria-pressed="true"] { background: none; text-decoration: line-through }
+button[aria-pressed="true"] { background: none }
+button[aria-pressed="true"] :global(span) { text-decoration: line-through }
 
 .change {
   display: grid;

@@ -1,6 +1,7 @@
 // The influence test as a table, with a row for each point that can be left out.
 import fields
 import extra/data_table
+import ../chart/short_name { ShortName }
 import ../rules/influence { swing }
 import ./audit { Audit }
 
@@ -49,7 +50,7 @@ pub view AuditTable(audit: Audit, left_out: Size?, on.choose: Size?) {
           aria-pressed={left_out == row.at}
           on.click={on.choose(if left_out == row.at { none } else { row.at })}
         >
-          {row.name}
+          <ShortName name={audit.dataset.names[row.at]}/>
         </button>
         "slope" => "{audit.dataset.slope_of(audit.refits[row.at].line)}"
         else => <Change

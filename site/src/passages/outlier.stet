@@ -66,7 +66,7 @@ pub view Outlier() {
         <Trend stroke={stroke} tone={:best}/>
         <Dots frame={wide_frame} points={months}/>
         view overlay() {
-          <Tag frame={wide_frame} spot={wide_frame.spot(@december)} text="December"/>
+          <Tag frame={wide_frame} spot={wide_frame.spot(@december)}>"December"</Tag>
           <Handle
             class="knob yours"
             class.beckoning={@december == hit}
