@@ -52,6 +52,8 @@ proof fn any_change_has_a_leader(line: Line, refits: [Refit]) {
 
   if refits.first_where(refit => not keeps_slope(line, refit.line)) is some(changed) {
     nothing_outweighs_the_largest(line, refits)
+
+    // This refit changes the slope, so the largest change can't be nothing.
     prove changes_more(line, changed.line, line)
   }
 }
