@@ -144,6 +144,14 @@ on a tolerance. These are proved for any points:
 - **The range holds every refit's forecast, and each end is the earliest refit that gives it.** The
   refits are said to agree exactly when they do. If any has no slope, there's no range, and just
   those are picked to be named.
+- **A latest point is picked exactly when there's a slope and one point is later than all the
+  rest,** and it's that point. With a slope, the latest time counts as left out exactly when no
+  point that's kept has it. That the button shows this, and agrees with the table and the chart, is
+  only tested.
+- **Any two points that share a name get different added parts,** so two that were spelled alike
+  never read alike. Each gets its time if that helps, and otherwise its place. Other names get
+  nothing, and every name keeps its spelling. That capitals and spacing make no difference, and
+  that each point is handed its own time, are only tested.
 - An exact figure is rounded to its nearest last digit, with a half going away from zero.
 
 Those proofs are about calls that return. It's also proved that **a pasted sheet has at most 100
@@ -173,6 +181,9 @@ that the ranking's big integers have enough stack.
   every form that has a month or a quarter and a year, are compared with counting by hand.
 - That the forecast's readings, sentence, diamond and arrow show those answers, and follow a drag or
   a left-out point. That dots with times don't move sideways, and that their axis fits a phone.
+- That the button, the table and the chart agree on what's left out, after presses of the button or
+  a row, a drag, a sort or a paste. All three are drawn from one value.
+- That added parts are used wherever a point is named, change no figure, and show at 360 pixels.
 - The map's rings, dragging, touch, keys, and fitting on a phone.
 
 All other arithmetic, such as a chart's axes and a line's total, is checked for overflow as it runs.
@@ -208,6 +219,9 @@ The tests show 100 rows of nine digits, whole or as decimals, and drag them to t
 - A slope is shown to the cent or to three digits, and in a verdict to as many as show its change.
 - A point that's left out is a dashed ring, which is orange only if the point matters most.
 - The table shortens a long name, and wraps a figure that's too long for its column.
+- A name's added part takes a second line if it needs one. The table sorts by the whole name.
+- A name that nobody shares is never changed, so one that's pasted as "Leeds, point 3" can read the
+  same as a third point that shares the name "Leeds".
 - An axis has the labels that would fit a phone, on any screen. It gets one more step if that's what
   it takes to have three.
 - Moving a point while the dots are gliding sends the others straight to where they were going.
