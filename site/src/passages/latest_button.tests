@@ -8,6 +8,7 @@ import ./helpers {
 with test_tabs
 
 const latest_month = "Leave out the latest month"
+const shuffled_quarters = "Q4 2025|14 / Q2 2026|6 / Q3 2025|10 / Q1 2026|19"
 
 fn slopes(tab: BrowserTab) -> List<Text> { readings(tab, "#workbench")[..2] }
 
@@ -72,14 +73,7 @@ test "the latest of each kind of time goes by the calendar, and not by the rows"
   set_time_limit(2m)
   tab = open_tab("/")
   for (rows, noun, name, slope, time, height) in [
-    (
-      "Q4 2025|14 / Q2 2026|6 / Q3 2025|10 / Q1 2026|19",
-      "quarter",
-      "Q2 2026",
-      "4.50",
-      "Q3 2026",
-      "27.8",
-    ),
+    (shuffled_quarters, "quarter", "Q2 2026", "4.50", "Q3 2026", "27.8"),
     ("Nov|10 / Dec|14 / Jan|15 / Feb|21", "month", "Feb", "2.50", "Mar", "20.5"),
     (
       "2 Jan 2026|1 / 30 Dec 2025|4 / 31 Dec 2025|7",
@@ -97,6 +91,13 @@ test "the latest of each kind of time goes by the calendar, and not by the rows"
     expect_left_out(tab, name, true)
     expect slopes(tab)[0] == "{slope} per {noun}" and forecasts(tab)[..2] == [time, height]
   }
+}
+
+test "quarters in any order all count until the button is pressed" {
+  tab = open_tab("/")
+  plot_rows(tab, shuffled_quarters)
+  expect_all_in(tab)
+  expect slopes(tab)[0] == "−0.700 per quarter"
 }
 
 test "leaving out the later of two months loses the slope, and can be undone" {
