@@ -101,63 +101,75 @@ three letters, or "Sept". Years run from 1900 to 2099, and two digits mean 20xx.
 
 ## The rules, and what's proved
 
-Points are whole numbers of an axis's smallest step, and fits are exact fractions, so no rule rests
-on a tolerance. These are proved for any points:
+The fits use exact fractions, and their figures are only rounded to be shown. The rules below are
+proved for any points, with one gap that they all share. **Reading what's pasted or typed, handing
+it to the right rule, and showing the answer are only tested.** So a misread cell can still give an
+exact fit to the wrong numbers. REVIEWS.md has some cases.
 
-- **No line beats the revealed line** on total squared error, and the total that's worked out for a
-  line is exactly the sum of its squared misses, in the chart's units. The reader's total is never
-  below the revealed one, even once both are rounded to two places.
-- **Each influence test leaves out exactly one point and keeps all the others,** even a twin of that
-  point. There's one test for each point, and its line is the best line of those that were kept.
-  That holds for the points and the line that are picked for the chart, whichever point is left out.
-  The table is given one row for each point, with that point's name and position in the data.
+### The lines
+
+- **No line beats the revealed line** on total squared error. A line's total is exactly the sum of
+  its squared misses. The reader's total is never below the revealed one, even once both are rounded
+  to two places.
 - **There's no slope when every point has the same horizontal position, and only then.** That holds
-  for the median line too. The reason that the page gives is also proved: through a column's
-  average, a line of any slope is unbeaten.
-- **The points that matter most are exactly those whose absence changes the slope most.** Losing the
-  slope counts as the largest change. Points that tie are all named, each once, and none is named
-  exactly when nothing changes.
-- **Each two points that have a slope get exactly one vote** on the median line, and the votes are
-  in order. At most half of them are for a greater slope than the line's, and at most half for a
-  lesser. Its slope is the mean of the middle two. At most half the points are above it, and at
-  most half below.
+  for the median line too. The page's reason is also proved: every line through the average of such
+  points fits them equally well.
+- **Each two points that have a slope get exactly one vote** on the median line. Its slope is the
+  middle vote, or the mean of the middle two. At most half the points are above it, and at most
+  half below.
 - The hand-drawn line passes through both its handles. Lifting it never turns it, and moves it as
   far as was asked unless an end meets the chart's edge.
-- Once pasted text is cut into rows, a sheet that's accepted has a point for each, or one fewer if
-  it has headings. A row with digits in both columns, or the same word in both, is headings only on
-  the reader's word. Cutting the text and reading its numbers are only tested.
-- **A column that fits in nine digits is never rounded, and a column is marked as rounded exactly
-  when one of its numbers was changed.** Each is rounded once, to the most decimals with which all
-  fit. Numbers that differ never all become the same. A column is only refused for its digits if
-  they would, or if it doesn't fit as whole numbers. Passing the result on to the chart and its note
-  is only tested.
-- Two cells that disagree are found exactly when a column mixes units. Reading a cell's sign, and
-  refusing the sheet, are only tested.
-- A pasted column's axis holds all its points, and doesn't go below zero unless one of them does.
-- **Once cells are read as dates, any two are placed as many days, months, quarters or years apart
-  as the calendar says.** Months and quarters with no year are placed exactly when they come in
-  turn, with none twice. If every row has a time across, a sheet that's accepted has a point for
-  each. Reading the cells, choosing the period and passing the places on are only tested.
-- There's a time to forecast exactly when there's time across, a slope, and a number from 1 to 100.
-  It's that far after the latest point, and a line's height there is exact. Making room for it on
-  the axis adds no point, and changes none.
-- **The range holds every refit's forecast, and each end is the earliest refit that gives it.** The
-  refits are said to agree exactly when they do. If any has no slope, there's no range, and just
-  those are picked to be named.
-- **A latest point is picked exactly when there's a slope and one point is later than all the
-  rest,** and it's that point. With a slope, the latest time counts as left out exactly when no
-  point that's kept has it. That the button shows this, and agrees with the table and the chart, is
-  only tested.
-- **Any two points that share a name get different added parts,** so two that were spelled alike
-  never read alike. Each gets its time if that helps, and otherwise its place. Other names get
-  nothing, and every name keeps its spelling. That capitals and spacing make no difference, and
-  that each point is handed its own time, are only tested.
-- An exact figure is rounded to its nearest last digit, with a half going away from zero.
+- A figure is rounded to its nearest last digit, with a half going away from zero. How many digits
+  it gets is only tested.
 
-Those proofs are about calls that return. It's also proved that **a pasted sheet has at most 100
-points, and that so many can't overflow the fits,** wherever they're dragged. That covers both kinds
-of line, every refit, their heights anywhere in a chart, and the ranking of the refits, though not
-that the ranking's big integers have enough stack.
+### Leaving out a point
+
+- **Each influence test leaves out exactly one point and keeps all the others,** even one at the
+  same spot. There's one test for each point, and its line, the refit, is the least-squares line of
+  those that were kept. If there's a slope, the table is given one row for each point.
+- **The points that matter most are exactly those whose absence changes the slope most.** Losing the
+  slope counts as the largest change. Points that tie are all named, each once. None is named if
+  nothing changes.
+- **The point picked as the latest is later than all the rest.** One is picked whenever there's
+  such a point and a slope. The latest time then counts as left out exactly when that point is.
+
+### Pasted cells
+
+- A sheet that's accepted has as many points as rows, or one fewer to allow for headings. None is
+  lost if every row has a time across. If the first row has digits in both columns, or the same word
+  in both, none is lost unless the reader says that it's headings. Only the count is proved, and
+  not that a row taken for headings really was, or that each point has its own row's numbers.
+- **A column that fits in nine digits is never rounded, and a column is marked as rounded exactly
+  when one of its numbers was changed.** A longer one is rounded once, to the most decimals that
+  fit. It's refused as too long exactly when it doesn't fit even as whole numbers, or when its
+  numbers differ but would all round to the same.
+- Two cells that disagree are found exactly when a column mixes units.
+- A pasted column's axis holds all its points, and doesn't go below zero unless one of them does.
+- **Any two points that share a name get different added parts.** Each gets its time if that helps,
+  and otherwise its place. Other names get nothing, and every name keeps its spelling. That capitals
+  and spacing make no difference is only tested. A name can still read the same as another that was
+  pasted as, say, "Leeds, point 3".
+
+### Times and forecasts
+
+- **Any two dates are placed as many days, months, quarters or years apart as the calendar says.**
+  Choosing among those four is only tested. Months and quarters with no year are accepted exactly
+  when they come in turn, with none twice.
+- There's a time to forecast exactly when there's time across, a slope, and a number ahead from 1 to
+  100. It's that far after the latest point. Making room for it on the axis adds no point, and
+  changes none.
+- A line's height at that time is worked out exactly. It's shown to three significant digits, or
+  as a whole number from 100 up, so a forecast of 100.4 reads "100".
+- **The range runs from the lowest of the refits' forecasts to the highest,** and in a tie names
+  the earliest row. It says nothing about the median forecast. The refits are said to agree exactly
+  when they do. If any has no slope, there's no range, and just those are named.
+
+### Large numbers
+
+**A pasted sheet has at most 100 points, and that many can't overflow the fits,** wherever they're
+dragged. That covers both kinds of line, every refit, their heights anywhere in a chart, and finding
+the points that matter most. The other rules only say that an answer is right if one is given, and
+nothing proves that the browser has enough memory.
 
 ## What's only tested
 
