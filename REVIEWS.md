@@ -58,3 +58,60 @@ These follow README.md, or aren't ruled out by it, but could mislead a reader.
   refused with "Line 1 can’t be read", and so is a name such as `12" pizza`.
 - **Should semicolons bring a warning about European numbers?** You decided that "1.200" is 1.2, so
   `Jan 2026;1.200 / Feb 2026;950 / Mar 2026;1.300` is plotted as 1.2, 950 and 1.3.
+
+## 8 January 2027, a second review, at 6bf049a
+
+This looked where the review above didn't, and uses its notation. The code is the same, so its two
+bugs are still open. All of it was seen in Chromium, with touch and high contrast emulated.
+
+**What was tried.** 3,000 random presses, drags, keys and pastes went through all eight passages, at
+360 and 1280 pixels, without waiting for animations. After each, passages 5, 6 and 8 were compared
+with a separate model: the dots, lines, squares and forecast mark as drawn against the axes' labels,
+and the readings and the table's slopes. Nothing differed. Also tried: every position of the scatter
+and budget sliders, double clicks and taps, two fingers at once, changing the data during a drag,
+getting a paste back after Anscombe's charts, dark mode, high contrast, Hebrew names, cells of
+100,000 characters, and about 75 more odd pastes.
+
+### Bugs
+
+1. **One odd date in a comma sheet gets all its dates cut in two, and plotted by year alone.**
+   - Input: `Dec 22, 2025, 10 / Dec 29, 2025, 12 / Jan. 5, 2026, 14`.
+   - Right answer: a refusal. README.md says that without quotation marks "such rows are refused,
+     and not read as names with years across". The sheet is refused if the period is taken out, or
+     if tabs divide its cells. The figures rise by 0.286 per day.
+   - What it did: plotted "Dec 22" and "Dec 29" both at 2025, and "Jan. 5" at 2026, with a slope of
+     3.00 and no warning. The typo "Jna 5" does the same.
+   - `Jan 5, 2026, 10 / Jan 12, 2026, 12 / Jan 19th, 2026, 14` gets "No slope can be fitted. Every
+     point has the same horizontal position, 2026." With `Jan 19, 26, 14` as its last row, these
+     rising figures get a slope of −0.00150.
+2. **In high contrast, the row that's left out loses its name.** This is minor: no figure is wrong.
+   - Input: turn on forced colors, as a Windows contrast theme does, and press December's row in
+     passage 6. Or paste the ticket's case 1, and press "Leave out the latest month".
+   - Right answer: the name, struck through, as in other colors. The ticket says that the row shows
+     as pressed, and it's what the reader presses to put the point back.
+   - What it did: showed an empty cell, with no name or button to be seen. December's was seen in
+     the dark theme, and June's in the light one. The bars under "Change" don't show in either.
+
+### For the owner to decide
+
+These follow README.md, or aren't ruled out by it, but could mislead a reader.
+
+- **Should a swipe on a phone change pasted figures?** One that starts on a dot drags it, and doesn't
+  scroll. With 24 months at 360 pixels, that was 30% of the chart, and one swipe took the slope from
+  10.4 to 6.39, unmarked. This adds weight to the question above about a dot that has moved.
+- **Should months that are written as numbers be asked about?** Each of these rises by 2.00 per
+  month, and is plotted without a word.
+  - `Year|Month|Sales / 2025|11|10 / 2025|12|12 / 2026|1|14 / 2026|2|16` gives −0.376, since the
+    years are taken for names.
+  - `Month|Sales / 202511|10 / 202512|12 / 202601|14 / 202602|16` gives 0.0447.
+  - `Month|Sales / 11.2025|10 / 12.2025|12 / 01.2026|14` gives −0.270.
+- **Should a row named "Total" be asked about?** `Leeds|12|48 / York|7|50 / Hull|9|49 / Total|28|147`,
+  under headings, has a slope of 4.99, where the shops' is −0.395. The verdict does name "Total".
+- **Should a year be allowed as the heading beside times?** `Month|2026 / Jan|10 / Feb|12 / Mar|15`
+  is refused because "“Month” isn’t a time", which doesn't point to the "2026" that caused it.
+- **Should a quoted cell be allowed after a comma and a space,** as the dialog's example is spaced?
+  `Leeds, "Jan 31, 2026", 5 / York, "Feb 3, 2026", 7` gets "Check its quotation marks", though
+  they're right. It plots once the spaces between cells are taken out.
+- **Should "No one point matters" speak only of the slope?** `Jan 2026|1 / Feb 2026|1 / Feb 2026|3 /
+  Mar 2026|3` gets that verdict, beside a range from 3.67 to 4.33 that "shows how much one point
+  matters".
