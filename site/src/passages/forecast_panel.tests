@@ -72,6 +72,21 @@ test "each kind of time has its own slope, field and forecast" {
   }
 }
 
+test "amounts with thousands get their forecast once no comma can cut them" {
+  set_time_limit(2m)
+  tab = open_tab("/")
+  for rows in [
+    "Jan 2026, 1200 / Feb 2026, 1350 / Mar 2026, 2100",
+    "Jan 2026|$1,200 / Feb 2026|$1,350 / Mar 2026|$2,100",
+    `Jan 2026,"$1,200" / Feb 2026,"$1,350" / Mar 2026,"$2,100"`,
+  ] {
+    plot_rows(tab, rows)
+    expect readings(tab, "#workbench")[0] == "450 per month"
+    expect forecasts(tab) == ["Apr 2026", "2,450", "2,550"]
+    tab.click("A cloud")
+  }
+}
+
 test "years get a forecast under the heading Year, and are plain numbers under another" {
   tab = open_tab("/")
   rows = "2019|1,200 / 2020|400 / 2021|1,350 / 2022|1,500"

@@ -103,8 +103,33 @@ test "one column of amounts isn't cut in two at its thousands" {
   expect refusal("$1,200\n$2,350\n$3,050").contains("one number")
   expect read_sheet("1, 200\n2, 350").points == points_at([(1, 200), (2, 350)])
   expect read_sheet("Staff,Profit\n1,200\n2,350").points == points_at([(1, 200), (2, 350)])
-  expect read_sheet("Leeds,1,200\nYork,2,350").points == points_at([(1, 200), (2, 350)])
   expect read_sheet("1,200\n2,35").points == points_at([(1, 200), (2, 35)])
+}
+
+test "amounts after names aren't cut in two, whatever the spacing before them" {
+  text = each(
+    "Leeds, 1,200\nYork,2,350\nHull, 3,100",
+    "Leeds,1,050\nYork,2,005",
+    "Leeds,1,200\nYork,2,350",
+  )
+  expect refusal(text).contains("one number")
+}
+
+test "spaces, headings, quotation marks or one row that's no amount show that the rows are pairs" {
+  text = each(
+    "Leeds, 1, 200\nYork, 2, 350",
+    "Shop,Ads,Sales\nLeeds,1,200\nYork,2,350",
+    "Leeds,\"1\",\"200\"\nYork,\"2\",\"350\"",
+  )
+  expect read_sheet(text).points == points_at([(1, 200), (2, 350)])
+  expect read_sheet("Leeds,1,200\nYork,2,35").points == points_at([(1, 200), (2, 35)])
+}
+
+test "amounts after times are refused with advice that doesn't cut them in two" {
+  expect refusal("Jan 2026,$1,200\nFeb 2026,$1,350\nMar 2026,$2,100")
+    == "The comma in “$1,200” also divides the cells. Take out the commas that mark thousands, or put tabs between the cells."
+  expect refusal("Jan 2026, 1,200\nFeb 2026, 1,350\nMar 2026, 2,100")
+    == "The comma in “1,200” also divides the cells. Take out the commas that mark thousands, or put tabs between the cells."
 }
 
 test "a semicolon in one name isn't blamed on the headings" {
