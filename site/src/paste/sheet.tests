@@ -373,8 +373,11 @@ test "no row is dropped or rounded, however the sheet is written" (
 ) {
   text = layout.top() + layout.body(rows, x_places, y_places)
 
-  // Bare pairs such as "5,123" are the very text of a single column.
-  if text.lines().all(line => read_number(line) is not none) {
+  // Pairs such as "5,123" are the very text of one amount, unless a heading says otherwise.
+  if layout.headings is none and rows.all(row => {
+    pair = Layout { ..layout, has_names: false }.body([row], x_places, y_places).lines().last()
+    read_number(pair else "") is not none
+  }) {
     expect refusal(text).contains("one number")
     return
   }
@@ -549,4 +552,79 @@ test "a single column of numbers is refused, with or without names" (
   })
 
   expect refusal(lines.join("")) != ""
+}
+
+// What may come before an amount, as it's written where commas divide the cells.
+table Lead   | text: Str                | is_time: Bool {
+  nothing    | ""                       | false
+  blank      | ","                      | false
+  town       | "Leeds,"                 | false
+  listed     | "\"Smith, J.\","         | false
+  address    | "\"1 High St,\nLeeds\"," | false
+  month      | "Jan 2026,"              | true
+  yearless   | "Q1,"                    | true
+  year       | "2026,"                  | true
+  slashes    | "31/1/26,"               | true
+  quoted_day | "\"Jan 31, 2026\","      | true
+  cut_day    | "Jan 31, 2026,"          | true
+}
+
+table Spacing | text: Str {
+  tight       | ""
+  single      | " "
+  wide        | "   "
+  no_break    | "\u{a0}"
+}
+
+type Large = Int where 1000 <= it <= 9_999_999
+data Amount { whole: Large, is_negative: Bool, has_cents: Bool, style: Style }
+data AmountRow { spacing: Spacing, amount: Amount, follows_gap: Bool }
+type AmountRows = List<AmountRow> where 1 <= it.size <= 5
+
+fn Amount.text(self) -> Text {
+  cents = (@whole * 100 + if @has_cents { 50 } else { 0 }) * if @is_negative { -1 } else { 1 }
+  written(cents, 2, Style { ..@style, has_commas: true, is_padded: false })
+}
+
+test "amounts that commas would cut are refused, and never sent on to be cut by spaces" (
+  rows: AmountRows,
+  is_headed: Bool,
+  is_from_windows: Bool,
+) {
+  lead = each(Lead.all)
+  var lines = List<Text>()
+  if is_headed {
+    lines.push(if lead == :nothing { "Sales" } else { "When,Sales" })
+  }
+
+  for row in rows {
+    if row.follows_gap { lines.push(",") }
+    lines.push("{lead.text}{row.spacing.text}{row.amount.text()}")
+  }
+
+  reason = refusal(lines.join(if is_from_windows { "\r\n" } else { "\n" }))
+  expect reason != ""
+  if lead.is_time {
+    expect reason.contains("“{rows[0].amount.text()}”") and not reason.contains("space")
+    expect reason.contains("commas that mark thousands") and reason.contains("tabs")
+  }
+}
+
+type UpToThreeDigits = Int where 1 <= it <= 999
+type ThreeDigits = Int where 100 <= it <= 999
+type LikeAmounts = List<(UpToThreeDigits, ThreeDigits)> where 1 <= it.size <= 5
+
+test "pairs that look like amounts are plotted if even one row can't be one" (
+  pairs: LikeAmounts,
+  place: u8,
+) {
+  name = each("", "Leeds,", "\"1 High St,\nLeeds\",")
+  form = each("x, y", "x ,y", "\"x\",y", "x,\"y\"")
+  lines = List.filled_by(pairs.size, at => {
+    row = if at == Int(place) % pairs.size { form } else { "x,y" }
+    "{name}{row.replace("x", "{pairs[at].0}").replace("y", "{pairs[at].1}")}"
+  })
+
+  expect read_sheet(lines.join("\n")).points
+    == pairs.map(((x, y)) => Point { x: Int(x), y: Int(y) })
 }
