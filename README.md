@@ -43,6 +43,15 @@ commands need Node 22.15 or later.
 - A pasted column with no negative number gets no axis below zero. An axis has at least three
   labels, evenly spaced. It doesn't mix "8000" with "10,000", and years have no comma.
 
+## Commas inside cells
+
+**Where commas divide the cells, a doubtful sheet is refused, and never plotted from pieces of its
+cells.** Tabs or quotation marks take the doubt away.
+
+- A sheet is doubtful if every row could be one amount with thousands, alone or after a name or a
+  time, whatever the spacing before it: "1,200", "Leeds,1,200" or "Jan 2026, $1,200". Headings for
+  every column settle it. After a time, the reason quotes an amount, and doesn't advise spaces.
+
 ## Time across
 
 The across column may hold one kind of time, in any capitals. A month's name is English, in full or
@@ -218,7 +227,6 @@ The tests show 100 rows of nine digits, whole or as decimals, and drag them to t
   with "Q1", "R12", "#N/A" and "12 kg", if they're the same word, whatever its capitals, or if the
   row is two years. Other numbers are a point. Two different words can't be told from headings, so a
   first shop whose figures are "TBD" and "pending" titles the axes, and isn't plotted.
-- If every row could be one number, like "1,200" or "Leeds, 1,200", the sheet is refused.
 - Ditto marks are refused. A quoted cell may have several lines, but is refused if it seems to hold
   a row of numbers, or both begins and ends with a separator or a line break.
 - Only the listed forms are times, so "Jan-2026" and "31-Jan-2026" are refused. "Jan 2026" above

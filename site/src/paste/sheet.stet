@@ -6,6 +6,7 @@ import ../chart/frame { Axis, Frame }
 import ../dataset { Dataset }
 import ../rules/line { Point, max_points }
 import ../rules/point_name { tell_apart }
+import ./cut_amount { CutAmount, find_cut_amounts }
 import ./number { read_number }
 import ./rounding { Column, fit_column, max_digits }
 import ./time_cell { DateOrder, is_time }
@@ -171,13 +172,9 @@ fn entries_of(text: Str) -> List<Entry> fails Unreadable {
   }
 
   rows.retain(row => row.any(cell => not unicode.trim(cell).is_empty()))
-  entries = rows.map(row => entry_of(row, rows[0].size, separator))
-  if separator == ',' and is_one_column(text) {
-    fail Unreadable {
-      reason: "Each row seems to have one number, and needs two. If these are pairs, put a space after each comma.",
-    }
-  }
+  if separator == ',' and find_cut_amounts(text) is some(amounts) { fail cut_in_two(amounts) }
 
+  entries = rows.map(row => entry_of(row, rows[0].size, separator))
   if separator == ',' and are_cut_dates(entries) {
     fail Unreadable {
       reason: "The comma in “{entries[0].name}, {entries[0].across}” also divides the cells. Put quotation marks round each date, or tabs between the cells.",
@@ -207,11 +204,15 @@ fn row_with_stray_semicolon(text: Str) -> Text? {
   none
 }
 
-// Whether every row is like "1,200" or "Leeds, 1,200", whose last comma may only mark thousands.
-fn is_one_column(text: Str) -> Bool {
-  lines = text.lines().filter(line => not unicode.trim(line).is_empty())
-  ends = lines.filter_map(line => line.split_text(", ").list().last())
-  not ends.is_empty() and ends.all(end => end.has(',') and read_number(end) is not none)
+// A time and an amount make a whole row, which spaces would turn into a name and a pair.
+fn cut_in_two(amounts: [CutAmount]) -> Unreadable {
+  reason = if amounts.first_where(amount => amount.follows_time) is some(amount) {
+    "The comma in “{amount.written}” also divides the cells. Take out the commas that mark thousands, or put tabs between the cells."
+  } else {
+    "Each row seems to have one number, and needs two. If these are pairs, put a space after each comma."
+  }
+
+  Unreadable { reason }
 }
 
 // Two dittos read as the quotation marks round one cell, which has a break at each end.

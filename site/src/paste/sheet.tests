@@ -561,6 +561,7 @@ table Lead   | text: Str                | is_time: Bool {
   town       | "Leeds,"                 | false
   listed     | "\"Smith, J.\","         | false
   address    | "\"1 High St,\nLeeds\"," | false
+  inches     | `"13""",`                | false
   month      | "Jan 2026,"              | true
   yearless   | "Q1,"                    | true
   year       | "2026,"                  | true
