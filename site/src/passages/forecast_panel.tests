@@ -87,6 +87,14 @@ test "amounts with thousands get their forecast once no comma can cut them" {
   }
 }
 
+test "dates in quotation marks keep their commas, and years after names are numbers" {
+  tab = open_tab("/")
+  plot_rows(tab, `"Dec 22, 2025",10 / "Dec 29, 2025",12 / "Jan 5, 2026",14`)
+  expect readings(tab, "#workbench")[0] == "0.286 per day"
+  plot_rows(tab, "Leeds, 2025, 10 / York, 2026, 14")
+  expect readings(tab, "#workbench")[0] == "4.00"
+}
+
 test "years get a forecast under the heading Year, and are plain numbers under another" {
   tab = open_tab("/")
   rows = "2019|1,200 / 2020|400 / 2021|1,350 / 2022|1,500"

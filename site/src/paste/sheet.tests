@@ -214,7 +214,16 @@ test "a first row with something missing isn't lost as empty headings" {
 test "a date's own comma doesn't cut it into a name and a year" {
   expect refusal("Dec 5, 2025, 1\nJan 9, 2026, 2").starts_with("The comma in “Dec 5, 2025”")
   expect read_sheet("\"Dec 5, 2025\",1\n\"Jan 9, 2026\",2").frame.across.period == :day
-  expect read_sheet("Dec 5, 2025, 1\nJan 9, 3500, 2").points == points_at([(2025, 1), (3500, 2)])
+  expect read_sheet("Leeds, 2025, 10\nYork, 2026, 14").points == points_at([(2025, 10), (2026, 14)])
+  expect read_sheet("Jan 9, 3500, 2").points == points_at([(3500, 2)])
+}
+
+test "one odd date doesn't get the others cut in two" {
+  odd = each("Jan. 5, 2026", "Jna 5, 2026", "Jan 9, 3500")
+  expect refusal("Dec 22, 2025, 10\nDec 29, 2025, 12\n{odd}, 14")
+    .starts_with("The comma in “Dec 22, 2025”")
+  expect refusal("Jan 5, 2026, 10\nJan 12, 2026, 12\nJan 19, 26, 14")
+    .starts_with("The comma in “Jan 5, 2026”")
 }
 
 test "every row becomes its own point, inside a chart of a few ticks" (rows: List<(i32, i16)>) {
