@@ -638,3 +638,38 @@ test "pairs that look like amounts are plotted if even one row can't be one" (
   expect read_sheet(lines.join("\n")).points
     == pairs.map(((x, y)) => Point { x: Int(x), y: Int(y) })
 }
+
+// Rows that could each be a name and two numbers.
+table Neighbor | text: Str {
+  shop         | "Leeds, 2025, 10"
+  unnamed      | ", 7, 10"
+  mistyped     | "Jna 5, 2026, 14"
+  short_year   | "Jan 19, 26, 14"
+}
+
+type DayOfMonth = Int where 1 <= it <= 28
+type FewNeighbors = List<Neighbor> where it.size <= 4
+
+test "a date that its comma would cut is refused in any row, unless there are three headings" (
+  above: FewNeighbors,
+  below: FewNeighbors,
+  day: DayOfMonth,
+  year: Year,
+  spacing: Spacing,
+) {
+  (month, up) = (each("Jan", "SEPT", "december"), each("5", "2010"))
+  rows = above.map(row => "{row.text}")
+    + ["{month} {day},{spacing.text}{year},{up}"]
+    + below.map(row => "{row.text}")
+  body = rows.join("\n")
+  quoted = "“{month} {day}, {year}”"
+  for answer in [none, some(FirstRow.point), some(FirstRow.headings)] {
+    expect refusal(body, answer).contains(quoted)
+    expect refusal("Date, Sales\n{body}", answer) != ""
+    expect read_sheet("Day, Season, Sales\n{body}", answer).points.size == rows.size
+  }
+
+  expect refusal("Shop, 2025, 2026\n{body}", :point).contains(quoted)
+  expect read_sheet("Shop, 2025, 2026\n{body}", :headings).points.size == rows.size
+  expect read_sheet(body.replace(",", each("\t", ";")), :point).points.size == rows.size
+}
