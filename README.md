@@ -51,6 +51,8 @@ cells.** Tabs or quotation marks take the doubt away.
 - A sheet is doubtful if every row could be one amount with thousands, alone or after a name or a
   time, whatever the spacing before it: "1,200", "Leeds,1,200" or "Jan 2026, $1,200". Headings for
   every column settle it. After a time, the reason quotes an amount, and doesn't advise spaces.
+- It's doubtful if even one row has a readable date that its comma would cut, such as
+  "Jan 31, 2026", unless there are three headings. The reason quotes that date.
 
 ## Time across
 
@@ -231,8 +233,6 @@ The tests show 100 rows of nine digits, whole or as decimals, and drag them to t
   a row of numbers, or both begins and ends with a separator or a line break.
 - Only the listed forms are times, so "Jan-2026" and "31-Jan-2026" are refused. "Jan 2026" above
   "1 Feb 2026" is two kinds. Under "Year", a column stays numbers unless all are from 1900 to 2099.
-- Where commas divide the cells, "Jan 31, 2026" needs quotation marks. Without them, such rows are
-  refused, and not read as names with years across, unless they have three headings.
 - An empty heading titles its axis "Across" or "Up". If both are empty beside a name, the reader is
   asked, since that may be a point with nothing filled in.
 - The ends of a range have the readings' digits, so two that barely differ can look the same.

@@ -26,7 +26,8 @@ pub type FirstRow = headings | point
 // The first row could be either, and a wrong guess would change the line.
 pub data Unsure { question: Text }
 
-data Entry { name: Text, across: Text, up: Text }
+// `cut_date` is a date that the row may have had, before its comma was taken to divide the cells.
+data Entry { name: Text, across: Text, up: Text, cut_date: Text? = none }
 
 pub fn read_sheet(text: Str, answer: FirstRow? = none, order: DateOrder? = none) -> Dataset
     fails Unreadable | Unsure | UnsureOfOrder {
@@ -56,6 +57,8 @@ pub fn read_sheet(text: Str, answer: FirstRow? = none, order: DateOrder? = none)
     top = entries.remove(0)
     if not top.across.is_empty() { headings.across = top.across }
     if not top.up.is_empty() { headings.up = top.up }
+  } else if entries.filter_map(entry => entry.cut_date).first() is some(date) {
+    fail date_cut_in_two(date)
   }
 
   if entries.is_empty() { fail Unreadable { reason: "There are no numbers here yet." } }
@@ -102,6 +105,8 @@ fn is_heading(entry: Entry, below: [Entry], answer: FirstRow?) -> Bool fails Uns
   claim if is_time(entry.across) and below.size > 0 and is_time(below[0].across) {
     succeeds and not result
   }
+
+  if entry.cut_date is not none { return false }
 
   is_above_times = has_times(entry.across, below.map(row => row.across))
   if is_above_times and is_time(entry.across) { return false }
@@ -172,22 +177,27 @@ fn entries_of(text: Str) -> List<Entry> fails Unreadable {
   }
 
   rows.retain(row => row.any(cell => not unicode.trim(cell).is_empty()))
-  if separator == ',' and find_cut_amounts(text) is some(amounts) { fail cut_in_two(amounts) }
-
-  entries = rows.map(row => entry_of(row, rows[0].size, separator))
-  if separator == ',' and are_cut_dates(entries) {
-    fail Unreadable {
-      reason: "The comma in “{entries[0].name}, {entries[0].across}” also divides the cells. Put quotation marks round each date, or tabs between the cells.",
-    }
+  if separator == ',' and find_cut_amounts(text) is some(amounts) {
+    fail amounts_cut_in_two(amounts)
   }
 
-  entries
+  rows.map(row => entry_of(row, rows[0].size, separator))
 }
 
-// Whether every row is like "Jan 31, 2026, 5", which would put just the years across.
-fn are_cut_dates(entries: [Entry]) -> Bool {
-  not entries.is_empty()
-    and entries.all(entry => is_year(entry.across) and is_time("{entry.name}, {entry.across}"))
+// Two cells like "Jan 31" and "2026", which would put just the year across.
+fn cut_date_in(cells: [Text]) -> Text? {
+  for at in 1..cells.size {
+    date = "{cells[at - 1]}, {cells[at]}"
+    if is_year(cells[at]) and is_time(date) { return date }
+  }
+
+  none
+}
+
+fn date_cut_in_two(date: Str) -> Unreadable {
+  Unreadable {
+    reason: "The comma in “{date}” also divides the cells. Put quotation marks round each date, or tabs between the cells.",
+  }
 }
 
 // The first row that has a semicolon, if only some rows do.
@@ -205,7 +215,7 @@ fn row_with_stray_semicolon(text: Str) -> Text? {
 }
 
 // A time and an amount make a whole row, which spaces would turn into a name and a pair.
-fn cut_in_two(amounts: [CutAmount]) -> Unreadable {
+fn amounts_cut_in_two(amounts: [CutAmount]) -> Unreadable {
   reason = if amounts.first_where(amount => amount.follows_time) is some(amount) {
     "The comma in “{amount.written}” also divides the cells. Take out the commas that mark thousands, or put tabs between the cells."
   } else {
@@ -229,13 +239,11 @@ fn hides_a_row(cell: Str, separator: csv.Separator) -> Bool {
 }
 
 fn entry_of(row: [Text], width: Size, separator: csv.Separator) -> Entry fails Unreadable {
-  quoted = "“{row.map(cell => unicode.trim(cell)).join(" | ")}”"
-  match row {
-    [across, up] if width == 2 => Entry {
-      name: "",
-      across: unicode.trim(across),
-      up: unicode.trim(up),
-    }
+  cells = row.map(cell => "{unicode.trim(cell)}")
+  quoted = "“{cells.join(" | ")}”"
+  cut_date = if separator == ',' { cut_date_in(cells) } else { none }
+  match cells[..] {
+    [across, up] if width == 2 => Entry { name: "", across, up }
     [name, across, up] if width == 3 => {
       if separator == ',' and read_number(name) is not none {
         fail Unreadable {
@@ -243,10 +251,13 @@ fn entry_of(row: [Text], width: Size, separator: csv.Separator) -> Entry fails U
         }
       }
 
-      Entry { name: unicode.trim(name), across: unicode.trim(across), up: unicode.trim(up) }
+      Entry { name, across, up, cut_date }
     }
-    else => fail Unreadable {
-      reason: "{quoted} doesn’t fit. Give every row two numbers, or every row a name and two numbers, with tabs or commas between them.",
+    else => {
+      if cut_date is some(date) { fail date_cut_in_two(date) }
+      fail Unreadable {
+        reason: "{quoted} doesn’t fit. Give every row two numbers, or every row a name and two numbers, with tabs or commas between them.",
+      }
     }
   }
 }

@@ -213,6 +213,7 @@ test "a first row with something missing isn't lost as empty headings" {
 
 test "a date's own comma doesn't cut it into a name and a year" {
   expect refusal("Dec 5, 2025, 1\nJan 9, 2026, 2").starts_with("The comma in “Dec 5, 2025”")
+  expect refusal("Date, Sales\nDec 5, 2025, 1").starts_with("The comma in “Dec 5, 2025”")
   expect read_sheet("\"Dec 5, 2025\",1\n\"Jan 9, 2026\",2").frame.across.period == :day
   expect read_sheet("Leeds, 2025, 10\nYork, 2026, 14").points == points_at([(2025, 10), (2026, 14)])
   expect read_sheet("Jan 9, 3500, 2").points == points_at([(3500, 2)])
