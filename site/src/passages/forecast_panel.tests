@@ -72,6 +72,17 @@ test "each kind of time has its own slope, field and forecast" {
   }
 }
 
+test "the forecasts and the range keep their column's decimals" {
+  tab = open_tab("/")
+  plot_rows(tab, "Jan 2026|100.1 / Feb 2026|100.2 / Mar 2026|100.3")
+  expect readings(tab, "#workbench")[0] == "0.100 per month"
+  expect forecasts(tab) == ["Apr 2026", "100.4", "100.4"]
+
+  plot_rows(tab, "Jan 2026|1.0851 / Feb 2026|1.0862 / Mar 2026|1.0870 / Apr 2026|1.0881")
+  expect forecasts(tab) == ["May 2026", "1.0891", "1.0890"]
+  expect range(tab).contains("from 1.0890 without Apr 2026 to 1.0891 without Mar 2026.")
+}
+
 test "amounts with thousands get their forecast once no comma can cut them" {
   set_time_limit(2m)
   tab = open_tab("/")
