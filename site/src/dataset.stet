@@ -77,6 +77,17 @@ pub fn Dataset.height_of(self, fitted: Line?, x: Coordinate) -> Text {
   with_enough_places(height.times(@frame.up.unit()))
 }
 
+// A forecast is its line's height, and is never shown more coarsely than its column.
+pub fn Dataset.forecast_of(self, fitted: Line?, time: Coordinate) -> Text {
+  claim if fitted is some(line) {
+    any places in @frame.up.places..=100 {
+      result == line.height_at(time).times(@frame.up.unit()).to_fixed(places)
+    }
+  }
+
+  @height_of(fitted, time)
+}
+
 // Gives a number at least three significant digits, however small it is.
 fn with_enough_places(number: Fraction, min_places: Size = 0) -> Text {
   number.to_fixed(max(places_for(number, 3), min_places))

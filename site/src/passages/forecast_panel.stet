@@ -29,12 +29,12 @@ pub view Forecasts(dataset: Dataset, time: Coordinate, best: Line?, median: Line
   <Readings>
     <Reading
       label="Least-squares forecast for {when}"
-      value={dataset.height_of(best, time)}
+      value={dataset.forecast_of(best, time)}
       tone={:best}
     />
     <Reading
       label="Median forecast for {when}"
-      value={dataset.height_of(median, time)}
+      value={dataset.forecast_of(median, time)}
       tone={:median}
     />
   </Readings>
@@ -61,5 +61,5 @@ pub view ForecastRange(audit: Audit, time: Coordinate) {
 }
 
 fn forecast_without(audit: Audit, at: Size, time: Coordinate) -> Text {
-  "{audit.dataset.height_of(audit.refits[at].line, time)} without {audit.dataset.names[at].full()}"
+  "{audit.dataset.forecast_of(audit.refits[at].line, time)} without {audit.dataset.names[at].full()}"
 }

@@ -83,6 +83,29 @@ test "the forecasts and the range keep their column's decimals" {
   expect range(tab).contains("from 1.0890 without Apr 2026 to 1.0891 without Mar 2026.")
 }
 
+// Both forecasts, and then the range's ends.
+fn all_forecasts(tab: BrowserTab) -> List<Text> {
+  ends = range(tab).split_text(" without ").list()[..2]
+  forecasts(tab)[1..] + ends.map(end => "{end.cut_last(' ').1 else ""}")
+}
+
+test "every forecast has its column's decimals, at any size, or more to make three digits" {
+  set_time_limit(3m)
+  tab = open_tab("/")
+  for (first, second, third, expected) in [
+    ("1", "2", "4", 2),
+    ("0.01", "0.02", "0.04", 4),
+    ("-20.125", "-21", "-23.5", 3),
+    ("500.00", "510.00", "530.00", 0),
+    ("9,000,000.25", "9,000,001", "9,000,003", 2),
+    ("0.500000001", "0.6", "0.65", 9),
+    ("100.333333333333", "101", "103", 6),
+  ] {
+    plot_rows(tab, "Jan|{first} / Feb|{second} / Mar|{third}")
+    expect all_forecasts(tab).map(shown => shown.cut('.').1?.size else 0) == [expected; 4]
+  }
+}
+
 test "amounts with thousands get their forecast once no comma can cut them" {
   set_time_limit(2m)
   tab = open_tab("/")
