@@ -85,6 +85,9 @@ three letters, or "Sept". Years run from 1900 to 2099, and two digits mean 20xx.
 - **Every forecast is exactly its line's height at the named time, and never counts as a point.**
   The chart reaches that time, and marks the least-squares forecast with a diamond, or with an arrow
   at the edge if it's too high or low to show.
+- **A forecast is never shown more coarsely than the figures that it came from.** Both forecasts and
+  the range's ends have their column's decimals, after any rounding, or more if it takes more to
+  show three digits. Decimals that are zero all down the column don't count.
 - **The range holds every refit's forecast, and each end is one of them.** In a tie, the earliest
   row is named. It shows how much one point matters, and isn't a margin of error. If all the refits
   agree exactly, the page says so. If any has no slope, it names those points and gives no range.
@@ -169,8 +172,8 @@ exact fit to the wrong numbers. REVIEWS.md has some cases.
 - There's a time to forecast exactly when there's time across, a slope, and a number ahead from 1 to
   100. It's that far after the latest point. Making room for it on the axis adds no point, and
   changes none.
-- A line's height at that time is worked out exactly. It's shown to three significant digits, or
-  as a whole number from 100 up, so a forecast of 100.4 reads "100".
+- A line's height at that time is worked out exactly, and **is rounded to at least as many decimals
+  as the upward axis has.** That the axis has its column's decimals is only tested.
 - **The range runs from the lowest of the refits' forecasts to the highest,** and in a tie names
   the earliest row. It says nothing about the median forecast. The refits are said to agree exactly
   when they do. If any has no slope, there's no range, and just those are named.
@@ -235,7 +238,7 @@ The tests show 100 rows of nine digits, whole or as decimals, and drag them to t
   "1 Feb 2026" is two kinds. Under "Year", a column stays numbers unless all are from 1900 to 2099.
 - An empty heading titles its axis "Across" or "Up". If both are empty beside a name, the reader is
   asked, since that may be a point with nothing filled in.
-- The ends of a range have the readings' digits, so two that barely differ can look the same.
+- The ends of a range have the forecasts' digits, so two that barely differ can look the same.
 - A slope is shown to the cent or to three digits, and in a verdict to as many as show its change.
 - A point that's left out is a dashed ring, which is orange only if the point matters most.
 - The table shortens a long name, and wraps a figure that's too long for its column.

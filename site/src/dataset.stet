@@ -72,9 +72,9 @@ pub fn Dataset.slope_of(self, fitted: Line?) -> Text {
   @slope_text(fitted?.slope() else return "None")
 }
 
-pub fn Dataset.height_of(self, fitted: Line?, x: Coordinate) -> Text {
+pub fn Dataset.height_of(self, fitted: Line?, x: Coordinate, min_places: Size = 0) -> Text {
   height = fitted?.height_at(x) else return "None"
-  with_enough_places(height.times(@frame.up.unit()))
+  with_enough_places(height.times(@frame.up.unit()), min_places)
 }
 
 // A forecast is its line's height, and is never shown more coarsely than its column.
@@ -85,7 +85,7 @@ pub fn Dataset.forecast_of(self, fitted: Line?, time: Coordinate) -> Text {
     }
   }
 
-  @height_of(fitted, time)
+  @height_of(fitted, time, min_places: @frame.up.places)
 }
 
 // Gives a number at least three significant digits, however small it is.

@@ -267,9 +267,12 @@ test "there's no range if the refits agree, or if one has no slope" {
   plot_rows(tab, "Jan|5 / Feb|7")
   expect range(tab).starts_with("There’s no range. Without Jan or without Feb,")
 
-  // These differ by less than the digits that are shown.
   plot_rows(tab, "Jan|100 / Feb|200 / Mar|300.01")
-  expect range(tab).contains("from 400 without Mar to 400 without Jan.")
+  expect range(tab).contains("from 400.00 without Mar to 400.02 without Jan.")
+
+  // These differ by less than the digits that are shown. They're 699.9 and 700.2.
+  plot_rows(tab, "Jan|100 / Feb|200 / Mar|301 / Apr|400 / May|500 / Jun|600")
+  expect range(tab).contains("from 700 without Jan to 700 without Jun.")
 }
 
 test "the most rows, over two centuries and with the largest numbers, get a forecast" {
