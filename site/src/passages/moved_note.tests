@@ -57,3 +57,60 @@ test "a swipe on a phone gets a note that fits, just under the chart" {
   expect not tab.overflows_horizontally(css(".moved"))
     and not tab.overflows_horizontally(css("html"))
 }
+
+type Step =
+  | paste_rising
+  | paste_falling
+  | key_up
+  | key_down
+  | drag
+  | leave_out
+  | put_back
+  | anscombe
+
+// Where each dot is, as its tooltip says.
+fn places(tab: BrowserTab) -> List<Text> {
+  List.filled_by(tab.count(css("#workbench .handle")), i => {
+    tab.attribute(css("#workbench .layer:nth-of-type({i + 1}) .handle"), "data-tip") else ""
+  })
+}
+
+// Takes a step, and keeps in `pasted` where the dots belong, or none for one of Anscombe's charts.
+// The two sheets have the same axes, so that dots could glide from one to the other.
+fn take_step(tab: BrowserTab, step: Step, edit pasted: List<Text>?) {
+  match step {
+    :paste_rising | :paste_falling => {
+      ys = if step == :paste_rising { [10, 60, 90] } else { [90, 60, 10] }
+      plot(tab, List.filled_by(3, i => "{i}\t{ys[i]}").join("\n"))
+      pasted = List.filled_by(3, i => "Point {i + 1}: {i} across, {ys[i]} up")
+    }
+    :key_up => tab.press_in(handle_of("#workbench", "Point 1"), "up")
+    :key_down => tab.press_in(handle_of("#workbench", "Point 1"), "down")
+    :drag => drag_to(tab, handle_of("#workbench", "Point 3"), "#workbench", 590.0, 240.0)
+    :leave_out => tab.click("Leave out Point 1")
+    :put_back => if has_note(tab) {
+      tab.click(put_back)
+      expect places(tab) == pasted
+    }
+    :anscombe => {
+      tab.click("A curve")
+      pasted = none
+    }
+  }
+}
+
+test "after any two steps, the chart shows the pasted figures or says that it doesn't" {
+  set_time_limit(3m)
+  first = each(Step.all)
+  tab = open_tab("/")
+  tab.resize(1280, 8000)
+  var pasted: List<Text>? = none
+  for second in Step.all {
+    for step in [Step.paste_rising, first, second] {
+      take_step(tab, step, edit pasted)
+      is_moved = pasted is some(figures) and places(tab) != figures
+      expect (second, step, has_note(tab)) == (second, step, is_moved)
+      if step is :paste_rising | :paste_falling { expect not is_moved }
+    }
+  }
+}
