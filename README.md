@@ -43,6 +43,13 @@ commands need Node 22.15 or later.
 - A pasted column with no negative number gets no axis below zero. An axis has at least three
   labels, evenly spaced. It doesn't mix "8000" with "10,000", and years have no comma.
 
+## A pasted dot that has moved
+
+- **The chart shows the figures that were pasted, or says that it doesn't.** While any pasted dot is
+  away from its pasted place, a note under the chart says so. Anscombe's charts get no note.
+- Its button, "Put my figures back", restores them all exactly, and keeps the point that's left out
+  and the number ahead. Pasted dots go straight to their places, and never glide there.
+
 ## Commas inside cells
 
 **Where commas divide the cells, a doubtful sheet is refused, and never plotted from pieces of its

@@ -13,6 +13,7 @@ pub data Dataset {
   points: List<Point>,
   names: List<PointName>,
   is_money: Bool = false,
+  is_pasted: Bool = false,
   rounded: List<Axis> = [],
 }
 

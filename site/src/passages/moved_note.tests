@@ -1,5 +1,5 @@
 import test_tabs { BrowserTab, css, open_tab, wait }
-import ./helpers { drag_to, five_shops, forecasts, half_year, handle_of, plot, plot_rows, readings }
+import ./helpers { drag_to, forecasts, half_year, handle_of, plot, plot_rows, readings }
 
 with test_tabs
 
@@ -8,7 +8,7 @@ const june = handle_of("#workbench", "Jun 2026")
 
 fn has_note(tab: BrowserTab) -> Bool {
   notes = tab.texts(css("#workbench .moved p"))
-  expect notes.all(note => note == "A dot has moved, so these aren’t the figures that you pasted.")
+  expect notes.all(note => note == "A dot has moved, so these aren’t your pasted figures.")
   expect tab.is_visible(put_back) == (notes.size == 1)
   notes.size == 1
 }
@@ -31,7 +31,7 @@ test "a press that slips gets a note, until the figures are put back or pasted a
   expect has_note(tab)
 
   tab.click(put_back)
-  expect not has_note(tab)
+  expect not has_note(tab) and tab.is_focused(css("#workbench div:has(> .chart)"))
   expect tab.texts(css("#workbench .tag")) == ["Without Jan 2026"]
   expect readings(tab, "#workbench")[0] == "−12.0 per month"
   expect forecasts(tab)[..2] == ["Dec 2026", "30.2"]
@@ -112,5 +112,23 @@ test "after any two steps, the chart shows the pasted figures or says that it do
       expect (second, step, has_note(tab)) == (second, step, is_moved)
       if step is :paste_rising | :paste_falling { expect not is_moved }
     }
+  }
+}
+
+test "the note doesn't push the chart from under the pointer, however far the page is scrolled" {
+  set_time_limit(3m)
+  tab = open_tab("/")
+  tab.resize(each(360, 900, 1280), 700)
+  plot_rows(tab, half_year)
+  for distance in [0.0, 150.0, 150.0] {
+    tab.scroll_by(june, 0.0, distance)
+    wait(100ms)
+    tab.point_at(june, 18.0, 18.0)
+    before = tab.bounding_box(css("#workbench .plot"))
+    tab.pointer_down()
+    tab.point_at(june, 18.0, 16.0)
+    expect has_note(tab) and tab.bounding_box(css("#workbench .plot")) == before
+    tab.pointer_up()
+    tab.click(put_back)
   }
 }

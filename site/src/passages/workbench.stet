@@ -12,6 +12,7 @@ import ./audit_chart { AuditChart, AuditVerdict }
 import ./audit_table { AuditTable }
 import ./forecast_panel { AheadField, ForecastRange, Forecasts, read_ahead }
 import ./latest_button { LatestButton }
+import ./moved_note { MovedNote }
 import ./passage { Passage, Reading, Readings }
 
 const first_dataset = Quartet.scatter.dataset()
@@ -30,10 +31,9 @@ pub view Workbench() {
   live median = median_line(@shown.kept)
 
   fn load(next: Dataset) {
-    // Dots that glided would pass through times that weren't pasted.
-    can_glide = next.frame.across.period is none
-      and next.frame == @loaded.frame
-      and next.points.size == @loaded.points.size
+    // Dots that glided would pass through figures that weren't pasted.
+    can_glide =
+      not next.is_pasted and next.frame == @loaded.frame and next.points.size == @loaded.points.size
     @loaded = next
     @left_out = none
     @typed_ahead = "1"
@@ -47,16 +47,22 @@ pub view Workbench() {
       "in the last chart that you put a line on."
     </p>
     view picture() {
-      <AuditChart
-        audit={@results}
-        left_out={@left_out}
-        forecast_time={@forecast_time}
-        on.move={@dots.move(value.at, value.to)}
-      >
-        if @median is some(median) {
-          <Trend stroke={@framed.frame.stroke(median)} tone={:median}/>
+      // This takes the focus when the note's button goes.
+      <div tabindex="-1">
+        <AuditChart
+          audit={@results}
+          left_out={@left_out}
+          forecast_time={@forecast_time}
+          on.move={@dots.move(value.at, value.to)}
+        >
+          if @median is some(median) {
+            <Trend stroke={@framed.frame.stroke(median)} tone={:median}/>
+          }
+        </AuditChart>
+        if @loaded.is_pasted and @results.dataset.points != @loaded.points {
+          <MovedNote on.put_back={@dots.jump(@loaded.points)}/>
         }
-      </AuditChart>
+      </div>
       if not @loaded.rounded.is_empty() {
         <p class="note muted" role="status">{@loaded.rounded.map(rounding_note).join(" ")}</p>
       }

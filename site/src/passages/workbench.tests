@@ -85,7 +85,7 @@ test "fewer points can be pasted during a glide, and while a later one is left o
   expect verdict(tab, "#workbench").contains("and equally, on Point 1 and Point 2.")
 }
 
-test "moving one point during a glide doesn't strand the others between two sheets" {
+test "moving one point just after a paste doesn't strand the others between two sheets" {
   tab = open_tab("/")
   plot(tab, "0, 0\n50, 50\n100, 100")
   plot(tab, "0, 100\n50, 50\n100, 0")

@@ -95,6 +95,7 @@ pub fn read_sheet(text: Str, answer: FirstRow? = none, order: DateOrder? = none)
   if ys.is_rounded { rounded.push(up) }
   Dataset {
     frame: Frame { across, up },
+    is_pasted: true,
     rounded,
     points: List.filled_by(entries.size, i => Point { x: xs.coordinates[i], y: ys.coordinates[i] }),
     names: tell_apart(given, xs.coordinates.map(x => across.period?.written(x))),
