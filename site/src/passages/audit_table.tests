@@ -2,7 +2,7 @@ import test_tabs { BrowserTab, css, in_row, open_tab, wait }
 import ../dataset { Dataset }
 import ../rules/line { Point }
 import ../story { month_names, wide_frame }
-import ./helpers { drag_to, five_shops, handle_of, plot, readings }
+import ./helpers { drag_to, five_shops, handle_of, plot, plot_rows, readings }
 
 with test_tabs
 
@@ -235,4 +235,23 @@ test "a row whose name is shortened can still be pressed at its far end" {
   tab.pointer_down()
   tab.pointer_up()
   expect tab.texts(css("#workbench .tag")) == ["Without London and the Home Counties"]
+}
+
+// The names once the rows are sorted by them. Sorting again has to give just the reverse.
+fn sorted_names(tab: BrowserTab, rows: Str) -> List<Text> {
+  plot_rows(tab, rows)
+  sort(tab, "Left out")
+  names = tab.texts(css("#workbench td button"))
+  sort(tab, "Left out")
+  expect tab.texts(css("#workbench td button")) == names.reversed()
+  sort(tab, "Left out")
+  names
+}
+
+test "times sort by the calendar, and so do points that share a name" {
+  tab = open_tab("/")
+  expect sorted_names(tab, "Jan-26|3 / Nov-25|1 / Feb-26|3 / Dec-25|5")
+    == ["Nov-25", "Dec-25", "Jan-26", "Feb-26"]
+  expect sorted_names(tab, "York|Oct-25|2 / Leeds|Jan-26|3 / Leeds|Nov-25|1 / Leeds|Feb-26|3")
+    == ["Leeds, Nov 2025", "Leeds, Jan 2026", "Leeds, Feb 2026", "York"]
 }
