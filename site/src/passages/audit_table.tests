@@ -255,3 +255,50 @@ test "times sort by the calendar, and so do points that share a name" {
   expect sorted_names(tab, "York|Oct-25|2 / Leeds|Jan-26|3 / Leeds|Nov-25|1 / Leeds|Feb-26|3")
     == ["Leeds, Nov 2025", "Leeds, Jan 2026", "Leeds, Feb 2026", "York"]
 }
+
+test "every kind of time sorts by the calendar, however it's written and whatever it's called" {
+  set_time_limit(3m)
+  name = each("", "Leeds")
+  tab = open_tab("/")
+
+  // Each list is in the calendar's order, and is pasted with its first time last.
+  for times in [
+    ["Sept 2025", "2025-12", "APRIL 2026", "Aug-26"],
+    ["Q3 2025", "2025 Q4", "Q1 2026", "2026 Q2"],
+    ["31/12/25", "9 Jan 2026", "Jan 10, 2026", "1-Feb-26"],
+    ["1999", "2000", "2010", "2011"],
+  ] {
+    rows = (times[1..] + times[..1]).map(time => "{name}|{time}|{time.size}")
+    plot_rows(tab, "Shop|Year|Sales / {rows.join(" / ")}")
+    pasted = tab.texts(css("#workbench td button"))
+    expect sorted_names(tab, "Shop|Year|Sales / {rows.join(" / ")}") == pasted[3..] + pasted[..3]
+  }
+
+  expect sorted_names(tab, "{name}|Nov|1 / {name}|Dec|5 / {name}|Jan|3")
+    == ["Nov", "Dec", "Jan"].map(time => if name == "" { "{time}" } else { "{name}, {time}" })
+}
+
+test "among other names, times and shared names keep to the calendar and the rest to the alphabet" {
+  set_time_limit(3m)
+  tab = open_tab("/")
+  for (rows, names) in [
+    (
+      "Hull|Jan-26|1 / |Apr-26|2 / bath|May-26|4 / |Mar-26|3 / Évora|Jan-25|9",
+      ["Mar-26", "Apr-26", "bath", "Évora", "Hull"],
+    ),
+    (
+      "Leeds|Feb-26|1 / Leeds North|Jun-26|2 / LEEDS|Jan-26|4 / Leeds|Feb-26|3 / leeds|Mar-26|9",
+      ["Leeds North", "LEEDS, Jan 2026", "Leeds, point 1", "Leeds, point 4", "leeds, Mar 2026"],
+    ),
+    (
+      "|Feb-26|1 / |Jan-26|2 / Jan-26|Nov-25|4 / |Feb-26|3",
+      ["Jan-26, Nov 2025", "Jan-26, Jan 2026", "Feb-26, point 1", "Feb-26, point 4"],
+    ),
+    (
+      "Jan-26|1|1 / Leeds|9|2 / Feb-26|2|4 / Leeds|3|3",
+      ["Feb-26", "Jan-26", "Leeds, point 2", "Leeds, point 4"],
+    ),
+  ] {
+    expect sorted_names(tab, rows) == names.map(name => "{name}")
+  }
+}
