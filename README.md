@@ -82,6 +82,9 @@ three letters, or "Sept". Years run from 1900 to 2099, and two digits mean 20xx.
   Rows with years may come in any order or share a time. These dots move only up and down.
 - A point with no name is named by its time, as pasted. Elsewhere the page writes "Jan 2026",
   "Q1 2026", "31 Jan 2026" or "2026", with no year if none was given.
+- Sorted by its first column, the table has points that are named by their times first, by the
+  calendar. Points that share a name stay together, and go by the calendar too. Other names, points
+  at one time, and all names when there's no time across, sort alphabetically by the whole name.
 - The readings and the verdict give slopes per month, quarter, day or year, and no height at zero.
 
 ### The forecast
@@ -176,6 +179,9 @@ exact fit to the wrong numbers. REVIEWS.md has some cases.
 - **Any two dates are placed as many days, months, quarters or years apart as the calendar says.**
   Choosing among those four is only tested. Months and quarters with no year are accepted exactly
   when they come in turn, with none twice.
+- **Points that are named by their times are ranked by the calendar, and so are points that share a
+  name.** Other names keep their alphabetical order among themselves. Noticing that a name is its
+  point's time, and sorting the table by those ranks, are only tested.
 - There's a time to forecast exactly when there's time across, a slope, and a number ahead from 1 to
   100. It's that far after the latest point. Making room for it on the axis adds no point, and
   changes none.
@@ -249,7 +255,7 @@ The tests show 100 rows of nine digits, whole or as decimals, and drag them to t
 - A slope is shown to the cent or to three digits, and in a verdict to as many as show its change.
 - A point that's left out is a dashed ring, which is orange only if the point matters most.
 - The table shortens a long name, and wraps a figure that's too long for its column.
-- A name's added part takes a second line if it needs one. The table sorts by the whole name.
+- A name's added part takes a second line if it needs one.
 - A name that nobody shares is never changed, so one that's pasted as "Leeds, point 3" can read the
   same as a third point that shares the name "Leeds".
 - An axis has the labels that would fit a phone, on any screen. It gets one more step if that's what

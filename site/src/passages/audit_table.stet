@@ -1,16 +1,20 @@
 // The influence test as a table, with a row for each point that can be left out.
 import fields
+import locale
 import extra/data_table
 import ../chart/short_name { ShortName }
+import ../dataset { Dataset }
 import ../rules/influence { swing }
+import ../rules/name_order { calendar_ranks }
 import ./audit { Audit }
 
 // The floats are for sorting the rows and sizing the bars. The figures shown are the exact ones.
-data Row { at: Size, name: Text, slope: F64?, change: F64 }
+// The names sort by `rank`, which is text because the table would align a number to the right.
+data Row { at: Size, name: Text, rank: Text, slope: F64?, change: F64 }
 Row is fields.Fields
 
 const columns: List<data_table.Column> = [
-  data_table.column("name", "Left out"),
+  data_table.column("rank", "Left out"),
   data_table.column("slope", "Slope", numeric: true),
   data_table.column("change", "Change"),
 ]
@@ -23,11 +27,24 @@ fn rows_of(audit: Audit) -> List<Row> {
   claim every at, row in result { row.at == at and row.name == audit.dataset.names[at].full() }
 
   line = audit.line else return []
+  ranks = name_ranks(audit.dataset)
   List.filled_by(audit.refits.size, at => {
     refit = audit.refits[at].line
     change = refit.map(without => swing(line, without).abs().to_float()) else total_loss
-    Row { at, name: audit.dataset.names[at].full(), slope: refit?.slope().to_float(), change }
+    Row {
+      at,
+      name: audit.dataset.names[at].full(),
+      rank: ranks[at].zero_pad(3),
+      slope: refit?.slope().to_float(),
+      change,
+    }
   })
+}
+
+fn name_ranks(dataset: Dataset) -> List<Int> {
+  alphabetical = locale.ranks(dataset.names.map(name => name.full()))
+  if dataset.frame.across.period is none { return alphabetical }
+  calendar_ranks(dataset.names, dataset.points, alphabetical)
 }
 
 // `on.choose` gives the point to leave out, or none to put it back.
@@ -44,7 +61,7 @@ pub view AuditTable(audit: Audit, left_out: Size?, on.choose: Size?) {
   >
     view cell(row, field) {
       match field {
-        "name" => <button
+        "rank" => <button
           class="plain"
           aria-label="Leave out {row.name}"
           aria-pressed={left_out == row.at}

@@ -90,6 +90,11 @@ pub fn read_sheet(text: Str, answer: FirstRow? = none, order: DateOrder? = none)
     entries[i].across
   })
 
+  var names = tell_apart(given, xs.coordinates.map(x => across.period?.written(x)))
+  for at, edit name in names {
+    name.is_time = times is not none and name.given == entries[at].across
+  }
+
   var rounded = List<Axis>()
   if xs.is_rounded { rounded.push(across) }
   if ys.is_rounded { rounded.push(up) }
@@ -98,7 +103,7 @@ pub fn read_sheet(text: Str, answer: FirstRow? = none, order: DateOrder? = none)
     is_pasted: true,
     rounded,
     points: List.filled_by(entries.size, i => Point { x: xs.coordinates[i], y: ys.coordinates[i] }),
-    names: tell_apart(given, xs.coordinates.map(x => across.period?.written(x))),
+    names,
   }
 }
 

@@ -1,8 +1,9 @@
 // What each point is called, so that those pasted under one name can be told apart.
 import unicode
 
-// `added` is the point's time or its place, if it shares its given name.
-pub data PointName { given: Text, added: Text? = none }
+// `added` is the point's time or its place, if it shares its given name. `is_time` says that the
+// given name is the point's own time.
+pub data PointName { given: Text, added: Text? = none, is_time: Bool = false }
 
 pub fn PointName.full(self) -> Text {
   if @added is some(added) { "{@given}, {added}" } else { @given }
@@ -17,7 +18,7 @@ pub proof fn additions_show(first: PointName, second: PointName) {
 }
 
 // Names are the same whatever their capitals or spacing.
-fn key_of(name: Str) -> Text { unicode.name_key(unicode.words(name).list().join(" ")) }
+pub fn key_of(name: Str) -> Text { unicode.name_key(unicode.words(name).list().join(" ")) }
 
 spec fn are_namesakes(given: [Text], a: Int, b: Int) -> Bool {
   0 <= a < given.size and 0 <= b < given.size and a != b and key_of(given[a]) == key_of(given[b])
