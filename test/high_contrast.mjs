@@ -62,6 +62,34 @@ function leftOutRow(passage) {
   };
 }
 
+// Each run of text, and each empty box that's filled with a color, with a little room round it.
+function everythingDrawn() {
+  const found = [];
+  for (const element of document.querySelectorAll("main *")) {
+    const place = element.closest("section")?.id ?? "the page";
+    for (const text of [...element.childNodes].filter((node) => node instanceof Text && node.data.trim())) {
+      const range = new Range();
+      range.selectNode(text);
+      found.push({ what: `“${text.data}” in ${place}`, box: range.getBoundingClientRect().toJSON() });
+    }
+
+    if (!element.hasChildNodes() && getComputedStyle(element).backgroundColor !== "rgba(0, 0, 0, 0)") {
+      const { x, y, width, height } = element.getBoundingClientRect();
+      const box = { x: x - 1, y: y - 1, width: width + 2, height: height + 2 };
+      found.push({ what: `${element.localName}.${element.classList[0]} in ${place}`, box });
+    }
+  }
+
+  return found.filter(({ box }) => box.width > 0 && box.height > 0);
+}
+
+// What stands out from its background.
+async function whatShows(tab) {
+  const drawn = await tab.run(everythingDrawn);
+  const found = await contrasts(tab, drawn.map(({ box }) => box));
+  return drawn.filter((_, at) => found[at] >= 2).map(({ what }) => what);
+}
+
 await withTab(async (tab) => {
   // The window is tall enough for the whole page.
   await tab.send("Emulation.setDeviceMetricsOverride", { width: 1280, height: 8000, deviceScaleFactor: 1, mobile: false });
@@ -72,9 +100,24 @@ await withTab(async (tab) => {
   await press(tab, "Plot them");
   await press(tab, "Leave out the latest month");
 
+  // A dot that has moved brings out the note.
+  await tab.run(() => document.querySelector("#workbench .handle").focus());
+  await tab.send("Input.dispatchKeyEvent", { type: "keyDown", key: "ArrowUp" });
+
   const faint = [];
   for (const scheme of ["light", "dark"]) {
+    await setColors(tab, scheme, "none");
+    const usual = await whatShows(tab);
+    assert(usual.includes("“Put my figures back” in workbench") && usual.includes("span.bar in leave-out"));
+
+    // Whatever shows in the usual colors has to show in forced ones, as many times.
     await setColors(tab, scheme, "active");
+    const forced = await whatShows(tab);
+    const count = (list, what) => list.filter((other) => other === what).length;
+    for (const what of new Set(usual)) {
+      if (count(forced, what) < count(usual, what)) faint.push(`${scheme}: ${what}`);
+    }
+
     for (const [passage, name] of [["#leave-out", "December"], ["#workbench", "Jun 2026"]]) {
       const row = await tab.run(leftOutRow, passage);
       assert.deepEqual([row.name, row.decoration], [name, "line-through"]);
