@@ -22,6 +22,7 @@ commands need Node 22.15 or later.
     stet run --watch    # serves the page, and prints its address
     stet prove          # proves the claims
     stet test           # runs the tests, some of them in Chromium
+    stet test --scripts # also looks at the page in high contrast
     stet release        # writes the site to site/dist
 
 ## The owner's decisions
@@ -39,6 +40,7 @@ commands need Node 22.15 or later.
 - **The first of three columns is names,** even if it holds numbers.
 - **The points that matter most are orange** in passages 6 and 8, as they are in the verdict. If
   there's only one, its name is beside it.
+- In high contrast, the row that's left out shows its name, struck through, and the bars show.
 - In passage 6's table, a change that isn't zero but rounds to no cents reads "under 1¢".
 - A pasted column with no negative number gets no axis below zero. An axis has at least three
   labels, evenly spaced. It doesn't mix "8000" with "10,000", and years have no comma.

@@ -60,9 +60,12 @@ export async function withTab(use) {
 
   // Chromium won't start as root with its own sandbox.
   if (process.getuid?.() === 0) flags.push("--no-sandbox");
-  const stdio = ["ignore", "ignore", "ignore", "pipe", "pipe"];
+  const stdio = ["ignore", "ignore", "pipe", "pipe", "pipe"];
   const browser = spawn(chromium, flags, { stdio, timeout: 300_000 });
-  const ended = once(browser, "exit");
+
+  // Its helper processes share its standard error, which only closes once they've all ended.
+  browser.stderr.resume();
+  const ended = once(browser, "close");
 
   async function drive() {
     const command = connect(browser);

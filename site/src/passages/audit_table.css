@@ -23,3 +23,9 @@ button[aria-pressed="true"] :global(span) { text-decoration: line-through }
 
 .change.yours { color: var(--tone); font-weight: 700 }
 .bar { height: 0.6rem; min-width: 1px; background: var(--tone) }
+
+/* Forced colors would drop the bars, and write a pressed name for a background that it doesn't have. */
+@media (forced-colors: active) {
+  button[aria-pressed="true"] { color: CanvasText }
+  .bar { background: CanvasText }
+}
