@@ -63,6 +63,26 @@ cells.** Tabs or quotation marks take the doubt away.
 - It's doubtful if even one row has a readable date that its comma would cut, such as
   "Jan 31, 2026", unless there are three headings. The reason quotes that date.
 
+## Where these rules stop
+
+The rules for reading a sheet are kept simple on purpose, and the owner has settled the questions in
+REVIEWS.md: the page stays as it is. **These pastes are still misread without a word.**
+
+| Pasted | Read as |
+|-|-|
+| "Dec-99", or "Jan-05" for 5 January | December 2099, or January 2005 |
+| A financial year, "2009-10" | October 2009 |
+| Months as numbers, "202512" or "12.2025" | Plain numbers, with a false gap at each new year |
+| Columns of years, months as numbers, and figures | Names, with just the month's number across |
+| The last days of quarters or years | Months, so the forecast is for a month later |
+| A "Total" row, among numbers across | One more point |
+| A first row such as "Leeds, n/a, closed" | Headings |
+| A European "1.200" | 1.2 |
+| "Jan 2026, 1, 200", with a space inside the amount | A name and a pair |
+| Amounts with thousands, if one is mistyped, as in "1,200" above "2,35" | Pairs |
+| Dates with commas, if none can be read, as in "Jan. 5, 2026, 14" | Names, with years across |
+| Amounts or dates with commas, under a heading for each piece | The pieces |
+
 ## Time across
 
 The across column may hold one kind of time, in any capitals. A month's name is English, in full or
@@ -130,7 +150,7 @@ three letters, or "Sept". Years run from 1900 to 2099, and two digits mean 20xx.
 The fits use exact fractions, and their figures are only rounded to be shown. The rules below are
 proved for any points, with one gap that they all share. **Reading what's pasted or typed, handing
 it to the right rule, and showing the answer are only tested.** So a misread cell can still give an
-exact fit to the wrong numbers. REVIEWS.md has some cases.
+exact fit to the wrong numbers, as in "Where these rules stop".
 
 ### The lines
 
@@ -209,7 +229,7 @@ nothing proves that the browser has enough memory.
   while a point is left out. The color itself was only looked at.
 - The table as it's drawn. It's sorted both ways by each column, and scrolled through 100 rows. Each
   point has to have one row, with its own figures, and a pressed row has to remove that point's dot.
-  Its columns have to show whole at four widths, from 340 pixels up.
+  Its columns have to show whole at four widths, from 340 pixels up. Each kind of time is sorted.
 - An axis's labels: their commas, that there are at least three, evenly spaced, and that the longest
   don't touch at 360 pixels.
 - Writing rounded digits as text, and putting a slope or a height in the axes' units. All 25,921
@@ -218,6 +238,13 @@ nothing proves that the browser has enough memory.
 - That no pasted row is dropped, or changed without a note. Generated sheets are read back with each
   separator, and with headings, names, units, thousands and up to nine decimals. Longer decimals are
   compared with rounding by hand. A sheet with a mistake is refused, and so is a single column.
+- That doubtful comma sheets are refused. Generated amounts, with any spacing and after any kind of
+  name or time, have to be refused, and so does one cut date among other rows. Sheets that only look
+  like them have to be plotted.
+- That the note shows exactly while a pasted dot has moved, after any two of eight kinds of step,
+  and that its button restores every dot. It has to fit 360 pixels, and not shift the chart.
+- That all the text and bars show in high contrast, light and dark. test/high_contrast.mjs looks at
+  the pixels, with Chromium's emulation of forced colors.
 - Reading and writing times, with the question about slashes and each refusal. Generated columns, in
   every form that has a month or a quarter and a year, are compared with counting by hand.
 - That the forecast's readings, sentence, diamond and arrow show those answers, and follow a drag or

@@ -1,5 +1,8 @@
 # Reviews
 
+The four bugs below have been fixed, and the owner has settled the questions. README.md says what
+holds today.
+
 ## 8 January 2027, at 06ff4ca
 
 Here | is a tab, and a slash with spaces round it ends a row. All of it was seen in Chromium.
