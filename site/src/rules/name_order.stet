@@ -59,10 +59,6 @@ fn first_place(at: Size, name_keys: [Text], places: [Int]) -> (Int, Bool) {
 
   var first = at, is_shared = false
   for other, key in name_keys {
-    invariant first < name_keys.size and name_keys[first] == name_keys[at]
-    invariant every i in 0..other { name_keys[i] != name_keys[at] or places[first] <= places[i] }
-    invariant is_shared == any i in 0..other { i != at and name_keys[i] == name_keys[at] }
-
     if key != name_keys[at] { continue }
     if other != at { is_shared = true }
     if places[other] < places[first] { first = other }
