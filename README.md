@@ -62,6 +62,7 @@ cells.** Tabs or quotation marks take the doubt away.
   every column settle it. After a time, the reason quotes an amount, and doesn't advise spaces.
 - It's doubtful if even one row has a readable date that its comma would cut, such as
   "Jan 31, 2026", unless there are three headings. The reason quotes that date.
+- An empty heading counts wherever one is allowed, so ",Ads,Sales" is three headings.
 
 ## Where these rules stop
 
@@ -166,7 +167,7 @@ exact fit to the wrong numbers, as in "Where these rules stop".
 - The hand-drawn line passes through both its handles. Lifting it never turns it, and moves it as
   far as was asked unless an end meets the chart's edge.
 - A figure is rounded to its nearest last digit, with a half going away from zero. How many digits
-  it gets is only tested.
+  it gets is only tested, apart from a forecast's least number of decimals.
 
 ### Leaving out a point
 
@@ -295,7 +296,8 @@ The tests show 100 rows of nine digits, whole or as decimals, and drag them to t
 ## The code
 
 In site/src, rules/ has the mathematics and its proofs, chart/ draws and moves things, passages/
-has the essay, and paste/ reads a spreadsheet's cells.
+has the essay, and paste/ reads a spreadsheet's cells. The script in test/ drives Chromium itself,
+since Stet's page tests can't force colors.
 
 The page uses Stet's look, extra/data_table, and the dialog and tooltips widgets. It leaves out:
 
