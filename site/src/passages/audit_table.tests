@@ -302,3 +302,11 @@ test "among other names, times and shared names keep to the calendar and the res
     expect sorted_names(tab, rows) == names.map(name => "{name}")
   }
 }
+
+test "a name sorts as a time only if it's its own point's, and numbers in names go by size" {
+  tab = open_tab("/")
+  expect sorted_names(tab, "Feb-26|Feb-26|5 / Bath|Mar-26|4 / Jan-26|Jan-26|1 / Apr 2026|Apr-26|6")
+    == ["Jan-26", "Feb-26", "Apr 2026", "Bath"]
+  expect sorted_names(tab, "Shop 10|Jan-26|1 / Shop 9|Feb-26|5 / shop 2|Mar-26|4")
+    == ["shop 2", "Shop 9", "Shop 10"]
+}

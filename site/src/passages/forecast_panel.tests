@@ -129,6 +129,24 @@ test "dates in quotation marks keep their commas, and years after names are numb
   expect readings(tab, "#workbench")[0] == "4.00"
 }
 
+test "an empty heading counts toward three, and semicolons let cells keep their commas" {
+  tab = open_tab("/")
+  plot_rows(tab, ",Ads,Sales / Leeds,1,200 / York,2,350")
+  expect tab.texts(css("#workbench .title")) == ["↑ Sales", "Ads →"]
+  expect readings(tab, "#workbench")[0] == "150"
+  plot_rows(tab, "Leeds;Jan 31, 2026;1,200 / York;Feb 2, 2026;1,350")
+  expect readings(tab, "#workbench")[0] == "75.0 per day"
+  expect forecasts(tab) == ["3 Feb 2026", "1,425", "1,425"]
+}
+
+test "numbers that are nearly years are plotted as plain numbers" {
+  tab = open_tab("/")
+  plot_rows(tab, "Shop|1899|2100 / Leeds|1|2 / York|2|5")
+  expect readings(tab, "#workbench")[0] == "1.10" and tab.count(css("#workbench .dot")) == 3
+  plot_rows(tab, "Year|Sales / +2025|2 / +2026|5")
+  expect readings(tab, "#workbench")[0] == "3.00" and forecasts(tab).is_empty()
+}
+
 test "years get a forecast under the heading Year, and are plain numbers under another" {
   tab = open_tab("/")
   rows = "2019|1,200 / 2020|400 / 2021|1,350 / 2022|1,500"

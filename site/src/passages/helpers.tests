@@ -1,6 +1,7 @@
 // Reads back what a passage shows. The figures that the passages' tests expect were worked out
 // separately, with exact fractions and the textbook formulas.
 import test_tabs { BoundingBox, BrowserTab, css }
+import ../paste/paste_helpers { sheet_text }
 
 pub fn readings(tab: BrowserTab, passage: Str) -> List<Text> { tab.texts(css("{passage} dd")) }
 
@@ -78,10 +79,7 @@ pub fn plot(tab: BrowserTab, cells: Str) {
   tab.click("Plot them")
 }
 
-// Plots cells that are written with | for a tab, and " / " between rows.
-pub fn plot_rows(tab: BrowserTab, rows: Str) {
-  plot(tab, rows.replace("|", "\t").replace(" / ", "\n"))
-}
+pub fn plot_rows(tab: BrowserTab, rows: Str) { plot(tab, sheet_text(rows)) }
 
 // June is only half over.
 pub const half_year = "Month|Sales / Jan 2026|120 / Feb 2026|135 / Mar 2026|128 / Apr 2026|150 / May 2026|158 / Jun 2026|60"

@@ -58,6 +58,28 @@ test "a swipe on a phone gets a note that fits, just under the chart" {
     and not tab.overflows_horizontally(css("html"))
 }
 
+test "putting the figures back leaves the note about a rounded column" {
+  tab = open_tab("/")
+  rounding: List<Text> = ["The column “Rate” was rounded to 8 decimals."]
+  plot_rows(tab, "Ads|Rate / 1|1.333333333333 / 2|2.666666666667 / 4|3")
+  tab.press_in(handle_of("#workbench", "Point 1"), "right")
+  expect has_note(tab) and tab.texts(css("#workbench .note")) == rounding
+  tab.click(put_back)
+  expect not has_note(tab) and tab.texts(css("#workbench .note")) == rounding
+  expect readings(tab, "#workbench") == ["0.500", "1.17", "0.556"]
+}
+
+test "a paste that's refused leaves a moved dot where it is, with its note" {
+  tab = open_tab("/")
+  plot_rows(tab, half_year)
+  tab.press_in(june, "up")
+  plot_rows(tab, "1|2 / 3|x")
+  expect tab.has_text(css("dialog .alert"), "“x” isn’t a number")
+  tab.click("Cancel")
+  expect has_note(tab) and readings(tab, "#workbench")[0] == "−5.83 per month"
+  expect forecasts(tab) == ["Jul 2026", "105", "169"]
+}
+
 type Step =
   | paste_rising
   | paste_falling

@@ -23,6 +23,17 @@ test "Anscombe's four charts share a line, but not a verdict" {
   }
 }
 
+test "one of Anscombe's buttons shows as pressed only while its dots are all in place" {
+  tab = open_tab("/")
+  pressed = css("#workbench .choices [aria-pressed=true]")
+  tab.click("A curve")
+  wait(1s)
+  tab.press_in(handle_of("#workbench", "Point 1"), "up")
+  expect tab.count(pressed) == 0 and tab.count(css("#workbench :is(.moved, .note)")) == 0
+  tab.press_in(handle_of("#workbench", "Point 1"), "down")
+  expect tab.texts(pressed) == ["A curve"]
+}
+
 test "pasted cells are fitted in their own units, with or without a point" {
   tab = open_tab("/")
   plot(tab, "Shop\tStaff\tProfit\nLeeds\t1\t1.5\nYork\t2\t2.25\nHull\t3\t3\nBath\t10\t0.5")

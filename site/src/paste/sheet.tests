@@ -1,9 +1,5 @@
 import ../rules/helpers { points_at }
-
-fn refusal(text: Str, answer: FirstRow? = :point) -> Text {
-  _ = read_sheet(text, answer) catch Unreadable(e) { return e.reason }
-  ""
-}
+import ./paste_helpers { refusal, sheet_text }
 
 test "cells from a spreadsheet keep their headings, names and decimals" {
   found = read_sheet("Shop\tStaff\tProfit\r\nLeeds\t12\t$1,200.5\r\n\t\t\r\nYork\t7\t-$30.25\r\n")
@@ -225,6 +221,24 @@ test "one odd date doesn't get the others cut in two" {
     .starts_with("The comma in “Dec 22, 2025”")
   expect refusal("Jan 5, 2026, 10\nJan 12, 2026, 12\nJan 19, 26, 14")
     .starts_with("The comma in “Jan 5, 2026”")
+}
+
+test "with both amounts and dates cut, the amounts are quoted if every row has one" {
+  expect refusal("Dec 5, 2025, 1,200\nJan 9, 2026, 2,350").starts_with("The comma in “1,200”")
+  expect refusal("Dec 5, 2025, 1,200\nJan 9, 2026, 950").starts_with("The comma in “Dec 5, 2025”")
+}
+
+test "a row that doesn't fit is quoted before any other row's cut date" {
+  expect refusal("Leeds, 1, 2\nYork, 2\nDec 5, 2025, 1").starts_with("“York | 2” doesn’t fit")
+  expect refusal("Dec 5, 2025, 1\nJan 9, 2026, 2, 7").starts_with("The comma in “Jan 9, 2026”")
+}
+
+test "two years on top are asked about even with a plus sign, but only from 1900 to 2099" {
+  expect read_sheet(sheet_text("Shop|+2026|+2027 / Leeds|1|2 / York|2|5")) fails Unsure {
+    question: "Are “+2026” and “+2027” headings, or your first point?",
+  }
+
+  expect read_sheet(sheet_text("Shop|1899|2100 / Leeds|1|2 / York|2|5")).points.size == 3
 }
 
 test "every row becomes its own point, inside a chart of a few ticks" (rows: List<(i32, i16)>) {

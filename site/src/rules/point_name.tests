@@ -1,8 +1,7 @@
+import ../paste/paste_helpers { sheet_text }
 import ../paste/sheet { read_sheet }
 
-fn names_in(rows: Str) -> List<Text> {
-  read_sheet(rows.replace("|", "\t").replace(" / ", "\n")).names.map(name => name.full())
-}
+fn names_in(rows: Str) -> List<Text> { read_sheet(sheet_text(rows)).names.map(name => name.full()) }
 
 test "a shared name gets its time as the page writes it, and not as it was pasted" {
   expect names_in("A|2026 q1|1 / B|Q1 2026|2 / A|Q4 2025|3") == ["A, Q1 2026", "B", "A, Q4 2025"]
