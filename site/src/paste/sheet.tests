@@ -1,4 +1,7 @@
 import ../rules/helpers { points_at }
+import ./drawn_sheet {
+  DrawnRow, DrawnRows, Figure, Layout, Style, Year, is_exactly, places_needed, written,
+}
 import ./paste_helpers { refusal, sheet_text }
 
 test "cells from a spreadsheet keep their headings, names and decimals" {
@@ -265,39 +268,6 @@ test "every row becomes its own point, inside a chart of a few ticks" (rows: Lis
 
 test "no text makes the reader panic" (text: Text) { _ = refusal(text) }
 
-// The tests below draw a sheet's values and its style, write it out, and read it back.
-table Divider | text: Str {
-  tab         | "\t"
-  semicolon   | ";"
-  comma       | ","
-}
-
-table Unit | prefix: Str | suffix: Str {
-  bare     | ""          | ""
-  dollar   | "$"         | ""
-  pound    | "£ "        | ""
-  euro     | ""          | " €"
-  percent  | ""          | "%"
-}
-
-table Headings | across: Str  | up: Str {
-  words        | "Staff"      | "Profit"
-  quarters     | "Q1"         | "Q2"
-  years        | "2026 sales" | "2027 sales"
-  symbols      | "# of staff" | "%"
-  foreign      | "人数"       | "Прибыль"
-  wrapped      | "Ads, in $"  | "Sales\n(thousands)"
-}
-
-table Name | text: Str {
-  blank    | ""
-  town     | "Leeds"
-  accented | "Zürich 2"
-  listed   | "Smith, J."
-  quoting  | "12\" pizza"
-  date     | "2027-01-08"
-}
-
 table Mistake     | text: Str {
   empty           | ""
   word            | "four"
@@ -311,98 +281,25 @@ table Mistake     | text: Str {
   wide_digits     | "１２"
 }
 
-type NineDigits = Int where -999_999_999 <= it <= 999_999_999
 type UpToNine = Int where 0 <= it <= 9
 type UpToTwelve = Int where 0 <= it <= 12
 
-data Style { unit: Unit, has_commas: Bool, is_typeset: Bool, is_padded: Bool, keeps_zeros: Bool }
-data Figure { digits: NineDigits, style: Style }
-data DrawnRow { name: Name, x: Figure, y: Figure, follows_gap: Bool }
-type DrawnRows = List<DrawnRow> where 1 <= it.size <= 100
-
-data Layout {
-  divider: Divider,
-  headings: Headings?,
-  has_names: Bool,
-  is_from_windows: Bool,
-  x_unit: Unit,
-  y_unit: Unit,
-}
-
-// A column has one unit, though a currency's sign may be left off.
-fn Style.in_column(self, unit: Unit) -> Style {
-  Style { ..self, unit: if @unit == :bare and unit != :percent { :bare } else { unit } }
-}
-
-// Writes digits / 10^places.
-fn written(digits: Int, places: Size, style: Style) -> Text {
-  (whole, part) = (digits.abs() / 10.pow(places), digits.abs() % 10.pow(places))
-  var number = if style.has_commas { whole.with_commas() } else { "{whole}" }
-  shown = if style.keeps_zeros { places } else { places_needed(digits, places) }
-  if shown > 0 { number.add(".{part.zero_pad(places).first_bytes(shown)}") }
-
-  (minus, plus) = if style.is_typeset { ("−", "+") } else { ("-", "") }
-  cell = "{if digits < 0 { minus } else { plus }}{style.unit.prefix}{number}{style.unit.suffix}"
-  if style.is_padded { " {cell} " } else { cell }
-}
-
-fn places_needed(digits: Int, places: Size) -> Size {
-  if places > 0 and digits % 10 == 0 { places_needed(digits / 10, places - 1) } else { places }
-}
-
-fn Layout.row(self, name: Str, across: Str, up: Str) -> Text {
-  cells = [name, across, up].map(cell => {
-    needs_quotes = cell.contains(@divider.text) or cell.has('"') or cell.has('\n')
-    if needs_quotes { "\"{cell.replace("\"", "\"\"")}\"" } else { "{cell}" }
-  })
-
-  ending = if @is_from_windows { "\r\n" } else { "\n" }
-  "{cells[if @has_names { 0 } else { 1 }..].join(@divider.text)}{ending}"
-}
-
-fn Layout.top(self) -> Text {
-  @headings.map(pair => @row("Shop", pair.across, pair.up)) else ""
-}
-
-// What the reader says if they're asked. Headings that are plainly words mustn't need an answer.
-fn Layout.answer(self) -> FirstRow? {
-  match @headings {
-    none => :point
-    some(:quarters | :years) => :headings
-    else => none
-  }
-}
-
-fn Layout.body(self, rows: [DrawnRow], x_places: Size, y_places: Size) -> Text {
-  var text = ""
-  for row in rows {
-    if row.follows_gap { text.add(@row("", "", "")) }
-    across = written(row.x.digits, x_places, row.x.style.in_column(@x_unit))
-    up = written(row.y.digits, y_places, row.y.style.in_column(@y_unit))
-    text.add(@row(row.name.text, across, up))
-  }
-
-  text
-}
-
-fn is_exactly(coordinate: Int, axis: Axis, digits: Int, places: Size) -> Bool {
-  i128(coordinate) * 10.pow(places) == i128(digits) * 10.pow(axis.places)
-}
-
-test "no row is dropped or rounded, however the sheet is written" (
-  layout: Layout,
-  rows: DrawnRows,
-  x_places: UpToNine,
-  y_places: UpToNine,
-) {
+fn expect_read_back(layout: Layout, rows: [DrawnRow], x_places: Size, y_places: Size) {
   text = layout.top() + layout.body(rows, x_places, y_places)
 
   // Pairs such as "5,123" are the very text of one amount, unless a heading says otherwise.
-  if layout.headings is none and rows.all(row => {
-    pair = Layout { ..layout, has_names: false }.body([row], x_places, y_places).lines().last()
-    read_number(pair else "") is not none
-  }) {
-    expect refusal(text).contains("one number")
+  pairs = rows.map(row => {
+    line = Layout { ..layout, has_names: false }.body([row], x_places, y_places)
+    "{line.lines().last()?.trim() else ""}"
+  })
+
+  if layout.headings is none and pairs.all(pair => read_number(pair) is not none) {
+    if layout.has_names and rows.find_where(row => row.name == :date) is some(at) {
+      expect refusal(text).starts_with("The comma in “{pairs[at]}”")
+    } else {
+      expect refusal(text).contains("one number")
+    }
+
     return
   }
 
@@ -420,6 +317,38 @@ test "no row is dropped or rounded, however the sheet is written" (
     expect found.names[at].full()
       == if is_named { "{row.name.text}{place}" } else { "Point {at + 1}" }
   }
+}
+
+test "no row is dropped or rounded, however the sheet is written" (
+  layout: Layout,
+  rows: DrawnRows,
+  x_places: UpToNine,
+  y_places: UpToNine,
+) {
+  expect_read_back(layout, rows, x_places, y_places)
+}
+
+// A freely drawn sheet hardly ever has a pair like "5,123" in every row.
+test "no row is dropped or rounded when each pair has the digits of one amount" (
+  drawn: Layout,
+  drawn_rows: DrawnRows,
+) {
+  layout = Layout { ..drawn, divider: :comma, x_unit: :bare, y_unit: :bare }
+  plain = Style {
+    unit: :bare,
+    has_commas: false,
+    is_typeset: false,
+    is_padded: false,
+    keeps_zeros: false,
+  }
+
+  rows = drawn_rows.map(row => DrawnRow {
+    ..row,
+    x: Figure { digits: 1 + row.x.digits.abs() % 999, style: plain },
+    y: Figure { digits: 100 + row.y.digits.abs() % 900, style: plain },
+  })
+
+  expect_read_back(layout, rows, 0, 0)
 }
 
 // Rounds digits / 10^places as it's taught at school, by the first digit that's dropped.
@@ -541,8 +470,6 @@ test "a row with a cell too many is the one that's quoted, whatever divides the 
   reason = refusal(layout.top() + layout.body(rows, 0, 2) + long_row)
   expect reason.starts_with("“Hull | 1 | 2 | 3” doesn’t fit")
 }
-
-type Year = Int where 1900 <= it <= 2099
 
 test "two years at the top of a sheet are never taken for a point unasked" (
   layout: Layout,
