@@ -3,39 +3,47 @@ import ../chart/frame { Axis }
 import ./sheet { FirstRow }
 
 pub table Divider | text: Str {
-  tab         | "\t"
-  semicolon   | ";"
-  comma       | ","
+  tab             | "\t"
+  semicolon       | ";"
+  comma           | ","
 }
 
 pub table Unit | prefix: Str | suffix: Str {
-  bare     | ""          | ""
-  dollar   | "$"         | ""
-  pound    | "£ "        | ""
-  euro     | ""          | " €"
-  percent  | ""          | "%"
+  bare         | ""          | ""
+  dollar       | "$"         | ""
+  pound        | "£ "        | ""
+  euro         | ""          | " €"
+  percent      | ""          | "%"
 }
 
 pub table Headings | across: Str  | up: Str {
-  words        | "Staff"      | "Profit"
-  quarters     | "Q1"         | "Q2"
-  years        | "2026 sales" | "2027 sales"
-  symbols      | "# of staff" | "%"
-  foreign      | "人数"       | "Прибыль"
-  wrapped      | "Ads, in $"  | "Sales\n(thousands)"
+  words            | "Staff"      | "Profit"
+  quarters         | "Q1"         | "Q2"
+  years            | "2026 sales" | "2027 sales"
+  symbols          | "# of staff" | "%"
+  foreign          | "人数"       | "Прибыль"
+  wrapped          | "Ads, in $"  | "Sales\n(thousands)"
 }
 
 pub table Name | text: Str {
-  blank    | ""
-  town     | "Leeds"
-  accented | "Zürich 2"
-  listed   | "Smith, J."
-  quoting  | "12\" pizza"
-  date     | "2027-01-08"
+  blank        | ""
+  town         | "Leeds"
+  accented     | "Zürich 2"
+  listed       | "Smith, J."
+  quoting      | "12\" pizza"
+  date         | "2027-01-08"
 }
 
 pub type NineDigits = Int where -999_999_999 <= it <= 999_999_999
-pub data Style { unit: Unit, has_commas: Bool, is_typeset: Bool, is_padded: Bool, keeps_zeros: Bool }
+
+pub data Style {
+  unit: Unit,
+  has_commas: Bool,
+  is_typeset: Bool,
+  is_padded: Bool,
+  keeps_zeros: Bool,
+}
+
 pub data Figure { digits: NineDigits, style: Style }
 pub data DrawnRow { name: Name, x: Figure, y: Figure, follows_gap: Bool }
 pub type DrawnRows = List<DrawnRow> where 1 <= it.size <= 100
@@ -109,4 +117,3 @@ pub fn Layout.body(self, rows: [DrawnRow], x_places: Size, y_places: Size) -> Te
 pub fn is_exactly(coordinate: Int, axis: Axis, digits: Int, places: Size) -> Bool {
   i128(coordinate) * 10.pow(places) == i128(digits) * 10.pow(axis.places)
 }
-

@@ -1,7 +1,8 @@
 // The dialog in which the reader pastes their own numbers.
 import widgets/dialog { Dialog }
 import ../dataset { Dataset }
-import ./sheet { FirstRow, Unreadable, Unsure, max_rows, read_sheet }
+import ./refusal { Unreadable }
+import ./sheet { FirstRow, Unsure, max_rows, read_sheet }
 import ./time_cell { DateOrder }
 import ./time_column { UnsureOfOrder }
 

@@ -1,5 +1,6 @@
 // What the tests of pasting share.
-import ./sheet { FirstRow, Unreadable, read_sheet }
+import ./refusal { Unreadable }
+import ./sheet { FirstRow, read_sheet }
 
 // The text of a sheet that's written with | for a tab, and " / " between rows.
 pub fn sheet_text(rows: Str) -> Text { rows.replace("|", "\t").replace(" / ", "\n") }

@@ -7,7 +7,9 @@ import ../dataset { Dataset }
 import ../rules/line { Point, max_points }
 import ../rules/point_name { tell_apart }
 import ./cut_amount { CutAmount, find_cut_amounts }
+import ./grid { Cell, split_cells }
 import ./number { read_number }
+import ./refusal { Unreadable, empty_cell }
 import ./rounding { Column, fit_column, max_digits }
 import ./time_cell { DateOrder, is_time }
 import ./time_column { UnsureOfOrder, has_times, read_times }
@@ -15,10 +17,6 @@ import ./unit { find_clash }
 
 // The median line weighs every pair at each move of a point, which gets slow with more than this.
 pub const max_rows = 100
-
-pub data Unreadable { reason: Text }
-
-pub const empty_cell = Unreadable { reason: "A cell is empty. Fill it in, or remove its row." }
 
 // What the reader says that the first row is, once they've been asked.
 pub type FirstRow = headings | point
@@ -159,35 +157,12 @@ fn is_word(cell: Str) -> Bool {
 fn has_digit(cell: Str) -> Bool { cell.chars.any(unicode.is_digit) }
 
 fn entries_of(text: Str) -> List<Entry> fails Unreadable {
-  separator: csv.Separator = if text.has('\t') { '\t' } else if text.has(';') { ';' } else { ',' }
-  if separator == ';' and row_with_stray_semicolon(text) is some(stray) {
-    fail Unreadable {
-      reason: "“{stray}” has a semicolon, so semicolons were taken to divide the cells. But some rows have none. Take them all out, or divide every row with them.",
-    }
-  }
-
-  var rows = csv.rows(text, separator) catch e {
-    fail Unreadable { reason: "Line {e.line} can’t be read. Check its quotation marks." }
-  }
-
-  if rows.any(row => row.any(cell => is_between_dittos(cell, separator))) {
-    fail Unreadable {
-      reason: "Some quotation marks seem to be dittos. Write out the cells that they stand for.",
-    }
-  }
-
-  if rows.any(row => row.any(cell => hides_a_row(cell, separator))) {
-    fail Unreadable {
-      reason: "Two quotation marks have a row of numbers between them. Take them out.",
-    }
-  }
-
-  rows.retain(row => row.any(cell => not unicode.trim(cell).is_empty()))
-  if separator == ',' and find_cut_amounts(text) is some(amounts) {
+  grid = split_cells(text)
+  if grid.separator == ',' and find_cut_amounts(grid.rows) is some(amounts) {
     fail amounts_cut_in_two(amounts)
   }
 
-  rows.map(row => entry_of(row, rows[0].size, separator))
+  grid.rows.map(row => entry_of(row, grid.rows[0].size, grid.separator))
 }
 
 // Two cells like "Jan 31" and "2026", which would put just the year across.
@@ -206,20 +181,6 @@ fn date_cut_in_two(date: Str) -> Unreadable {
   }
 }
 
-// The first row that has a semicolon, if only some rows do.
-fn row_with_stray_semicolon(text: Str) -> Text? {
-  // Quoted cells can only be read with the separator that they were written for.
-  separators: List<csv.Separator> = [';', ',']
-  for separator in separators {
-    rows = csv.rows(text, separator) catch _ { continue }
-    lines = rows.map(row => "{unicode.trim(row.join("{Char(separator)}"))}")
-    if lines.all(line => line.is_empty() or line.has(';')) { return none }
-    return lines.first_where(line => line.has(';'))
-  }
-
-  none
-}
-
 // A time and an amount make a whole row, which spaces would turn into a name and a pair.
 fn amounts_cut_in_two(amounts: [CutAmount]) -> Unreadable {
   reason = if amounts.first_where(amount => amount.follows_time) is some(amount) {
@@ -231,21 +192,8 @@ fn amounts_cut_in_two(amounts: [CutAmount]) -> Unreadable {
   Unreadable { reason }
 }
 
-// Two dittos read as the quotation marks round one cell, which has a break at each end.
-fn is_between_dittos(cell: Str, separator: csv.Separator) -> Bool {
-  marks = unicode.trim_where(cell, mark => mark.is_space() and mark is not '\t' | '\r' | '\n').bytes
-  [marks.first(), marks.last()].all(end => end == separator or end == '\r' or end == '\n')
-}
-
-// Stray quotation marks make one cell of all the rows between them.
-fn hides_a_row(cell: Str, separator: csv.Separator) -> Bool {
-  cell.has('\n')
-    and cell.lines()
-      .any(line => line.split(separator).list()[1..].any(part => read_number(part) is not none))
-}
-
-fn entry_of(row: [Text], width: Size, separator: csv.Separator) -> Entry fails Unreadable {
-  cells = row.map(cell => "{unicode.trim(cell)}")
+fn entry_of(row: [Cell], width: Size, separator: csv.Separator) -> Entry fails Unreadable {
+  cells = row.map(cell => "{cell.text()}")
   quoted = "“{cells.join(" | ")}”"
   cut_date = if separator == ',' { cut_date_in(cells) } else { none }
   match cells[..] {

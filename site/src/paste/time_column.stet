@@ -3,7 +3,7 @@ import time { Date }
 import ../rules/calendar { Period, stand_for_months }
 import ../rules/line { Coordinate }
 import ./number { read_number }
-import ./sheet { Unreadable, empty_cell }
+import ./refusal { Unreadable, empty_cell }
 import ./time_cell { DateOrder, first_year, is_time, last_year, read_time, read_year }
 
 pub data Times { period: Period, coordinates: List<Coordinate> }
