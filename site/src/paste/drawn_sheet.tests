@@ -1,6 +1,6 @@
 // A sheet's values and its style, for a test to draw, write out and read back.
 import ../chart/frame { Axis }
-import ./sheet { FirstRow }
+import ./headings { FirstRow }
 
 pub table Divider | text: Str {
   tab             | "\t"
@@ -32,6 +32,19 @@ pub table Name | text: Str {
   listed       | "Smith, J."
   quoting      | "12\" pizza"
   date         | "2027-01-08"
+}
+
+pub table Mistake | text: Str {
+  empty           | ""
+  word            | "four"
+  dash            | "-"
+  accounting_zero | "$ -"
+  error           | "#N/A"
+  decimal_comma   | "1,5"
+  exponent        | "1e3"
+  brackets        | "(12)"
+  weight          | "12 kg"
+  wide_digits     | "１２"
 }
 
 pub type NineDigits = Int where -999_999_999 <= it <= 999_999_999

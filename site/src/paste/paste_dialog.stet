@@ -1,8 +1,9 @@
 // The dialog in which the reader pastes their own numbers.
 import widgets/dialog { Dialog }
 import ../dataset { Dataset }
+import ./headings { FirstRow, Unsure }
 import ./refusal { Unreadable }
-import ./sheet { FirstRow, Unsure, max_rows, read_sheet }
+import ./sheet { max_rows, read_sheet }
 import ./time_cell { DateOrder }
 import ./time_column { UnsureOfOrder }
 

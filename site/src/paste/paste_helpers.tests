@@ -1,6 +1,7 @@
 // What the tests of pasting share.
+import ./headings { FirstRow }
 import ./refusal { Unreadable }
-import ./sheet { FirstRow, read_sheet }
+import ./sheet { read_sheet }
 
 // The text of a sheet that's written with | for a tab, and " / " between rows.
 pub fn sheet_text(rows: Str) -> Text { rows.replace("|", "\t").replace(" / ", "\n") }

@@ -1,6 +1,6 @@
 import ../rules/helpers { points_at }
 import ./drawn_sheet {
-  DrawnRow, DrawnRows, Figure, Layout, Style, Year, is_exactly, places_needed, written,
+  DrawnRow, DrawnRows, Figure, Layout, Mistake, Style, Year, is_exactly, places_needed, written,
 }
 import ./paste_helpers { refusal, sheet_text }
 
@@ -12,17 +12,6 @@ test "cells from a spreadsheet keep their headings, names and decimals" {
   expect found.frame.up.label == "Profit" and found.frame.up.places == 2
 }
 
-test "a heading in any alphabet may have a number in it" {
-  heading = each("Продажи 2026", "2026年の売上", "Έτος 1")
-  expect read_sheet("{heading}\tProfit\n1\t2").frame.across.label == heading
-}
-
-test "the first of three columns names the points, even if it holds numbers" {
-  found = read_sheet("2025\t2\t9\n2026\t4\t3")
-  expect found.names.map(name => name.full()) == ["2025", "2026"]
-    and found.points == points_at([(2, 9), (4, 3)])
-}
-
 test "typed pairs need no headings or names" {
   found = read_sheet("1, 2\n\n3, 4.5")
   expect found.names.map(name => name.full()) == ["Point 1", "Point 2"]
@@ -31,18 +20,7 @@ test "typed pairs need no headings or names" {
 
 expect refusal(" \n").contains("no numbers")
 expect refusal("x, y").contains("no numbers")
-expect refusal("1, 2\n3").starts_with("“3” doesn’t fit")
-expect refusal("1, 2\n3, 4,000").starts_with("“3 | 4 | 000” doesn’t fit")
-expect refusal("1,200, 30").contains("has three numbers")
 expect refusal("1\t2\n3\t").starts_with("A cell is empty")
-expect refusal("May\t\t\nJune\t1\t2").starts_with("A cell is empty")
-expect refusal("Q1, Q2\n3, 4", :headings) == ""
-expect refusal("1st test, 2nd test\n3, 4", :headings) == ""
-expect refusal("6 months, 12 months\n3, 4", :headings) == ""
-expect refusal("Baseline, 12 months\n3, 4", none) == ""
-expect refusal("12 kg, 30cm\n3, 4").starts_with("“12 kg” isn’t a number")
-expect refusal("May\t$ -\t$ -\nJune\t$1\t$2").starts_with("“$ -” isn’t a number")
-expect refusal("#DIV/0!\tn/a\n3\t4").starts_with("“#DIV/0!” isn’t a number")
 expect refusal("1, oops\n3, 4").starts_with("“oops” isn’t a number")
 expect refusal("1,5;2,5\n3;4").starts_with("“1,5” isn’t a number")
 expect refusal("1, 1000000000").starts_with("The column “Up” needs more than 9 digits")
@@ -123,18 +101,6 @@ test "amounts after times are refused with advice that doesn't cut them in two" 
     == "The comma in “1,200” also divides the cells. Take out the commas that mark thousands, or put tabs between the cells."
 }
 
-test "a first row that could be a point or headings isn't guessed at" {
-  top = each("Hull\tR12\tR30", "Hull\tUS$12\t30 km/h", "Hull\t2000 kg\t30 cm", "Shop\t2026\t2027")
-  expect read_sheet("{top}\nLeeds\t12\t15\nYork\t14\t11") fails Unsure { .. }
-}
-
-test "the same word twice on top is asked about in any case, and two different words aren't" {
-  top = each("pending\tPending", "НЕТ\t нет")
-  expect read_sheet("Leeds\t{top}\nYork\t1\t2") fails Unsure { .. }
-  expect read_sheet("Leeds\tTBD\tpending\nYork\t1\t2").frame.up.label == "pending"
-  expect read_sheet("Leeds\t5\t5\nYork\t1\t2").points.size == 2
-}
-
 test "a point with no name is named by its time, as it was pasted" {
   found = read_sheet("Leeds\tMar-26\t1\n\tDECEMBER 2025\t2")
   expect found.names.map(name => name.full()) == ["Leeds", "DECEMBER 2025"]
@@ -151,38 +117,6 @@ expect refusal("Jan 12\t1").contains("as a time") and not refusal("1\tJan 12").c
 expect refusal("13/1/2026\t1\n1/14/2026\t2").contains("“1/14/2026”")
 expect refusal("Mar\t1\nFeb\t2\nJan\t4").contains("need their years")
 expect refusal("1\tJan 2026").starts_with("“Jan 2026” isn’t a number")
-
-test "above a column of times, a first row with a time across is never headings" {
-  answer: FirstRow? = each(none, some(FirstRow.headings))
-  expect refusal("Jan\tpending\nFeb\t2\nMar\t4", answer).starts_with("“pending”")
-  expect refusal("Q1\t#N/A\nQ2\t2", answer).starts_with("“#N/A”")
-  expect refusal("Jan 2026\t\nFeb 2026\t2", answer).starts_with("A cell is empty")
-  expect refusal("30 Feb 2026\tpending\n1 Mar 2026\t2", answer).starts_with("“30 Feb 2026”")
-}
-
-test "times may still be the headings of plain numbers" {
-  across = read_sheet("Jan\tFeb\n1\t2\n3\t4").frame.across
-  expect across.label == "Jan" and across.period is none
-}
-
-fn titles(text: Str) -> (Text, Text) {
-  frame = read_sheet(text).frame
-  (frame.across.label, frame.up.label)
-}
-
-test "a heading may be empty, but only above times" {
-  expect titles("\tSales\nJan\t1") == ("Across", "Sales")
-  expect titles(",2026 sales\nJan,1") == ("Across", "2026 sales")
-  expect titles("Year\t\n2026\t1") == ("Year", "Up")
-  expect refusal("\tSales\n1\t2").starts_with("A cell is empty")
-}
-
-test "a first row with something missing isn't lost as empty headings" {
-  expect refusal("\t120\nFeb 2026\t135", none).starts_with("A cell is empty")
-  expect read_sheet("Leeds\t\t\nYork\tJan\t1") fails Unsure {
-    question: "Are “Leeds” and the rest of its row headings, or your first point?",
-  }
-}
 
 test "a date's own comma doesn't cut it into a name and a year" {
   expect refusal("Dec 5, 2025, 1\nJan 9, 2026, 2").starts_with("The comma in “Dec 5, 2025”")
@@ -210,14 +144,6 @@ test "a row that doesn't fit is quoted before any other row's cut date" {
   expect refusal("Dec 5, 2025, 1\nJan 9, 2026, 2, 7").starts_with("The comma in “Jan 9, 2026”")
 }
 
-test "two years on top are asked about even with a plus sign, but only from 1900 to 2099" {
-  expect read_sheet(sheet_text("Shop|+2026|+2027 / Leeds|1|2 / York|2|5")) fails Unsure {
-    question: "Are “+2026” and “+2027” headings, or your first point?",
-  }
-
-  expect read_sheet(sheet_text("Shop|1899|2100 / Leeds|1|2 / York|2|5")).points.size == 3
-}
-
 test "every row becomes its own point, inside a chart of a few ticks" (rows: List<(i32, i16)>) {
   points = rows.map(((x, y)) => Point { x: Int(x) % 1_000_000_000, y: Int(y) })
   text = points.map(point => "{point.x}\t{point.y}").join("\n")
@@ -241,19 +167,6 @@ test "every row becomes its own point, inside a chart of a few ticks" (rows: Lis
 }
 
 test "no text makes the reader panic" (text: Text) { _ = refusal(text) }
-
-table Mistake     | text: Str {
-  empty           | ""
-  word            | "four"
-  dash            | "-"
-  accounting_zero | "$ -"
-  error           | "#N/A"
-  decimal_comma   | "1,5"
-  exponent        | "1e3"
-  brackets        | "(12)"
-  weight          | "12 kg"
-  wide_digits     | "１２"
-}
 
 type UpToNine = Int where 0 <= it <= 9
 type UpToTwelve = Int where 0 <= it <= 12
@@ -392,46 +305,6 @@ test "a row with a mistake is refused wherever it is, and never skipped" (
   text = layout.top() + layout.body(rows[..at], 0, 2) + spoiled + layout.body(rows[at + 1..], 0, 2)
   reason = if mistake == :empty { "A cell is empty" } else { "“{mistake.text}” isn’t a number" }
   expect refusal(text, layout.answer()).starts_with(reason)
-}
-
-test "a first row of two mistakes is refused, and isn't lost as headings" (layout: Layout) {
-  wordless = Mistake.all.filter(mistake => mistake != :word)
-  for across in wordless {
-    for up in wordless {
-      is_blank_row = across == :empty and up == :empty and not layout.has_names
-      text = layout.row("Hull", across.text, up.text) + layout.row("York", "1", "2")
-      expect (refusal(text) == "") == is_blank_row
-      if not is_blank_row { expect read_sheet(text) fails _ }
-    }
-  }
-}
-
-test "a row with a cell too many is the one that's quoted, whatever divides the cells" (
-  layout: Layout,
-  rows: DrawnRows,
-) {
-  long_row = ["Hull", "1", "2", "3"].join(layout.divider.text)
-  reason = refusal(layout.top() + layout.body(rows, 0, 2) + long_row)
-  expect reason.starts_with("“Hull | 1 | 2 | 3” doesn’t fit")
-}
-
-test "two years at the top of a sheet are never taken for a point unasked" (
-  layout: Layout,
-  rows: DrawnRows,
-  years: (Year, Year),
-) {
-  text = layout.row("Shop", "{years.0}", "{years.1}") + layout.body(rows, 0, 2)
-  expect read_sheet(text) fails Unsure { .. }
-  if rows.size == 100 {
-    expect refusal(text, :point).contains("101 rows")
-  } else if layout.x_unit == :percent or layout.y_unit == :percent {
-    expect refusal(text, :point).contains("mixes units")
-  } else {
-    expect read_sheet(text, :point).points.size == rows.size + 1
-  }
-
-  headed = read_sheet(text, :headings)
-  expect headed.points.size == rows.size and headed.frame.up.label == "{years.1}"
 }
 
 type Thousands = Int where 1000 <= it <= 999_999
