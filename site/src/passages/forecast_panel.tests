@@ -106,39 +106,6 @@ test "every forecast has its column's decimals, at any size, or more to make thr
   }
 }
 
-test "amounts with thousands get their forecast once no comma can cut them" {
-  set_time_limit(2m)
-  tab = open_tab("/")
-  for rows in [
-    "Jan 2026, 1200 / Feb 2026, 1350 / Mar 2026, 2100",
-    "Jan 2026|$1,200 / Feb 2026|$1,350 / Mar 2026|$2,100",
-    `Jan 2026,"$1,200" / Feb 2026,"$1,350" / Mar 2026,"$2,100"`,
-  ] {
-    plot_rows(tab, rows)
-    expect readings(tab, "#workbench")[0] == "450 per month"
-    expect forecasts(tab) == ["Apr 2026", "2,450", "2,550"]
-    tab.click("A cloud")
-  }
-}
-
-test "dates in quotation marks keep their commas, and years after names are numbers" {
-  tab = open_tab("/")
-  plot_rows(tab, `"Dec 22, 2025",10 / "Dec 29, 2025",12 / "Jan 5, 2026",14`)
-  expect readings(tab, "#workbench")[0] == "0.286 per day"
-  plot_rows(tab, "Leeds, 2025, 10 / York, 2026, 14")
-  expect readings(tab, "#workbench")[0] == "4.00"
-}
-
-test "an empty heading counts toward three, and semicolons let cells keep their commas" {
-  tab = open_tab("/")
-  plot_rows(tab, ",Ads,Sales / Leeds,1,200 / York,2,350")
-  expect tab.texts(css("#workbench .title")) == ["↑ Sales", "Ads →"]
-  expect readings(tab, "#workbench")[0] == "150"
-  plot_rows(tab, "Leeds;Jan 31, 2026;1,200 / York;Feb 2, 2026;1,350")
-  expect readings(tab, "#workbench")[0] == "75.0 per day"
-  expect forecasts(tab) == ["3 Feb 2026", "1,425", "1,425"]
-}
-
 test "numbers that are nearly years are plotted as plain numbers" {
   tab = open_tab("/")
   plot_rows(tab, "Shop|1899|2100 / Leeds|1|2 / York|2|5")

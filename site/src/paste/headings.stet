@@ -10,12 +10,29 @@ pub type FirstRow = headings | point
 // The first row could be either, and a wrong guess would change the line.
 pub data Unsure { question: Text }
 
-pub fn is_heading(entry: Entry, below: [Entry], answer: FirstRow?) -> Bool fails Unsure {
+// What the two columns are called, on the axes and in a refusal.
+pub data Titles { across: Text = "Across", up: Text = "Up" }
+
+// Removes the first entry if it's the headings. An empty heading leaves its column's usual title.
+pub fn take_titles(edit entries: List<Entry>, answer: FirstRow?) -> Titles fails Unsure {
+  var titles = Titles {}
+  if has_headings(entries, answer) {
+    top = entries.remove(0)
+    if not top.across.is_empty() { titles.across = top.across }
+    if not top.up.is_empty() { titles.up = top.up }
+  }
+
+  titles
+}
+
+pub fn has_headings(entries: [Entry], answer: FirstRow?) -> Bool fails Unsure {
+  entries.first() is some(first) and is_heading(first, entries[1..], answer)
+}
+
+fn is_heading(entry: Entry, below: [Entry], answer: FirstRow?) -> Bool fails Unsure {
   claim if is_time(entry.across) and below.size > 0 and is_time(below[0].across) {
     succeeds and not result
   }
-
-  if entry.cut_date is not none { return false }
 
   is_above_times = has_times(entry.across, below.map(row => row.across))
   if is_above_times and is_time(entry.across) { return false }

@@ -5,8 +5,10 @@ import ../chart/frame { Axis, Frame }
 import ../dataset { Dataset }
 import ../rules/line { Point, max_points }
 import ../rules/point_name { tell_apart }
-import ./entry { Entry, date_cut_in_two, entries_of }
-import ./headings { FirstRow, Unsure, has_digit, is_heading }
+import ./cut_cell { refuse_cut_cells }
+import ./entry { entries_of }
+import ./grid { split_cells }
+import ./headings { FirstRow, Unsure, has_digit, take_titles }
 import ./number { read_number }
 import ./refusal { Unreadable, empty_cell }
 import ./rounding { Column, fit_column, max_digits }
@@ -26,7 +28,7 @@ pub fn read_sheet(text: Str, answer: FirstRow? = none, order: DateOrder? = none)
   // Only the first row can fail to be a point. That takes the reader's word if it has digits in
   // both columns, or if it couldn't tell the two axes apart.
   claim if succeeds {
-    rows = entries_of(text)
+    rows = entries_of(split_cells(text))
     has_digits = has_digit(rows[0].across) and has_digit(rows[0].up)
     are_alike = unicode.name_key(rows[0].across) == unicode.name_key(rows[0].up)
     may_be_a_point = (has_digits or are_alike) and answer != :headings
@@ -35,40 +37,34 @@ pub fn read_sheet(text: Str, answer: FirstRow? = none, order: DateOrder? = none)
 
   // Above a column of times, a first row with a time across is a point, whatever the reader said.
   claim if succeeds {
-    rows = entries_of(text)
+    rows = entries_of(split_cells(text))
     if rows.all(row => is_time(row.across)) { result.points.size == rows.size }
   }
 
-  var entries = entries_of(text)
-  var headings = Entry { name: "", across: "Across", up: "Up" }
-  if entries.first() is some(first) and is_heading(first, entries[1..], answer) {
-    top = entries.remove(0)
-    if not top.across.is_empty() { headings.across = top.across }
-    if not top.up.is_empty() { headings.up = top.up }
-  } else if entries.filter_map(entry => entry.cut_date).first() is some(date) {
-    fail date_cut_in_two(date)
-  }
-
+  grid = split_cells(text)
+  refuse_cut_cells(grid, answer)
+  var entries = entries_of(grid)
+  titles = take_titles(edit entries, answer)
   if entries.is_empty() { fail Unreadable { reason: "There are no numbers here yet." } }
   if entries.size > max_rows {
     fail Unreadable { reason: "That’s {entries.size} rows, and the chart takes up to {max_rows}." }
   }
 
   across_cells = entries.map(entry => entry.across)
-  times = read_times(headings.across, across_cells, order)
+  times = read_times(titles.across, across_cells, order)
   xs = if times is some(found) {
     Column { coordinates: found.coordinates, places: 0, is_rounded: false }
   } else {
     read_column(
-      headings.across,
+      titles.across,
       across_cells,
       example: "1234.5, or as a time like Jan 2026 or 31 Jan 2026",
     )
   }
 
-  ys = read_column(headings.up, entries.map(entry => entry.up))
-  across = Axis.around(xs.coordinates, headings.across, xs.places, times?.period)
-  up = Axis.around(ys.coordinates, headings.up, ys.places)
+  ys = read_column(titles.up, entries.map(entry => entry.up))
+  across = Axis.around(xs.coordinates, titles.across, xs.places, times?.period)
+  up = Axis.around(ys.coordinates, titles.up, ys.places)
 
   given = List.filled_by(entries.size, i => if not entries[i].name.is_empty() {
     entries[i].name

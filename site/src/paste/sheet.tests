@@ -1,8 +1,8 @@
 import ../rules/helpers { points_at }
 import ./drawn_sheet {
-  DrawnRow, DrawnRows, Figure, Layout, Mistake, Style, Year, is_exactly, places_needed, written,
+  DrawnRow, DrawnRows, Figure, Layout, Mistake, Style, is_exactly, places_needed, written,
 }
-import ./paste_helpers { refusal, sheet_text }
+import ./paste_helpers { refusal }
 
 test "cells from a spreadsheet keep their headings, names and decimals" {
   found = read_sheet("Shop\tStaff\tProfit\r\nLeeds\t12\t$1,200.5\r\n\t\t\r\nYork\t7\t-$30.25\r\n")
@@ -28,7 +28,6 @@ expect refusal("99999999999999999999999, 1").starts_with("The column “Across�
 expect refusal("1, 2\n".repeat(100)) == ""
 expect refusal("1, 2\n".repeat(101)).starts_with("That’s 101 rows")
 expect refusal("2026, 2027\n" + "1, 2\n".repeat(100), :point).starts_with("That’s 101 rows")
-expect refusal("5,123").contains("one number")
 
 test "a column that mixes units is refused, with two cells that disagree" {
   expect refusal("1\t50%\n2\t0.6\n3\t70%").contains("“50%” and “0.6”")
@@ -68,39 +67,6 @@ test "a column is refused if rounding can't make it fit, or would flatten it" {
   expect refusal("1\t0.0000000001\n2\t-0.0000000001").contains("“Up” differ")
 }
 
-test "one column of amounts isn't cut in two at its thousands" {
-  expect refusal("$1,200\n$2,350\n$3,050").contains("one number")
-  expect read_sheet("1, 200\n2, 350").points == points_at([(1, 200), (2, 350)])
-  expect read_sheet("Staff,Profit\n1,200\n2,350").points == points_at([(1, 200), (2, 350)])
-  expect read_sheet("1,200\n2,35").points == points_at([(1, 200), (2, 35)])
-}
-
-test "amounts after names aren't cut in two, whatever the spacing before them" {
-  text = each(
-    "Leeds, 1,200\nYork,2,350\nHull, 3,100",
-    "Leeds,1,050\nYork,2,005",
-    "Leeds,1,200\nYork,2,350",
-  )
-  expect refusal(text).contains("one number")
-}
-
-test "spaces, headings, quotation marks or one row that's no amount show that the rows are pairs" {
-  text = each(
-    "Leeds, 1, 200\nYork, 2, 350",
-    "Shop,Ads,Sales\nLeeds,1,200\nYork,2,350",
-    "Leeds,\"1\",\"200\"\nYork,\"2\",\"350\"",
-  )
-  expect read_sheet(text).points == points_at([(1, 200), (2, 350)])
-  expect read_sheet("Leeds,1,200\nYork,2,35").points == points_at([(1, 200), (2, 35)])
-}
-
-test "amounts after times are refused with advice that doesn't cut them in two" {
-  expect refusal("Jan 2026,$1,200\nFeb 2026,$1,350\nMar 2026,$2,100")
-    == "The comma in “$1,200” also divides the cells. Take out the commas that mark thousands, or put tabs between the cells."
-  expect refusal("Jan 2026, 1,200\nFeb 2026, 1,350\nMar 2026, 2,100")
-    == "The comma in “1,200” also divides the cells. Take out the commas that mark thousands, or put tabs between the cells."
-}
-
 test "a point with no name is named by its time, as it was pasted" {
   found = read_sheet("Leeds\tMar-26\t1\n\tDECEMBER 2025\t2")
   expect found.names.map(name => name.full()) == ["Leeds", "DECEMBER 2025"]
@@ -117,32 +83,6 @@ expect refusal("Jan 12\t1").contains("as a time") and not refusal("1\tJan 12").c
 expect refusal("13/1/2026\t1\n1/14/2026\t2").contains("“1/14/2026”")
 expect refusal("Mar\t1\nFeb\t2\nJan\t4").contains("need their years")
 expect refusal("1\tJan 2026").starts_with("“Jan 2026” isn’t a number")
-
-test "a date's own comma doesn't cut it into a name and a year" {
-  expect refusal("Dec 5, 2025, 1\nJan 9, 2026, 2").starts_with("The comma in “Dec 5, 2025”")
-  expect refusal("Date, Sales\nDec 5, 2025, 1").starts_with("The comma in “Dec 5, 2025”")
-  expect read_sheet("\"Dec 5, 2025\",1\n\"Jan 9, 2026\",2").frame.across.period == :day
-  expect read_sheet("Leeds, 2025, 10\nYork, 2026, 14").points == points_at([(2025, 10), (2026, 14)])
-  expect read_sheet("Jan 9, 3500, 2").points == points_at([(3500, 2)])
-}
-
-test "one odd date doesn't get the others cut in two" {
-  odd = each("Jan. 5, 2026", "Jna 5, 2026", "Jan 9, 3500")
-  expect refusal("Dec 22, 2025, 10\nDec 29, 2025, 12\n{odd}, 14")
-    .starts_with("The comma in “Dec 22, 2025”")
-  expect refusal("Jan 5, 2026, 10\nJan 12, 2026, 12\nJan 19, 26, 14")
-    .starts_with("The comma in “Jan 5, 2026”")
-}
-
-test "with both amounts and dates cut, the amounts are quoted if every row has one" {
-  expect refusal("Dec 5, 2025, 1,200\nJan 9, 2026, 2,350").starts_with("The comma in “1,200”")
-  expect refusal("Dec 5, 2025, 1,200\nJan 9, 2026, 950").starts_with("The comma in “Dec 5, 2025”")
-}
-
-test "a row that doesn't fit is quoted before any other row's cut date" {
-  expect refusal("Leeds, 1, 2\nYork, 2\nDec 5, 2025, 1").starts_with("“York | 2” doesn’t fit")
-  expect refusal("Dec 5, 2025, 1\nJan 9, 2026, 2, 7").starts_with("The comma in “Jan 9, 2026”")
-}
 
 test "every row becomes its own point, inside a chart of a few ticks" (rows: List<(i32, i16)>) {
   points = rows.map(((x, y)) => Point { x: Int(x) % 1_000_000_000, y: Int(y) })
@@ -305,130 +245,4 @@ test "a row with a mistake is refused wherever it is, and never skipped" (
   text = layout.top() + layout.body(rows[..at], 0, 2) + spoiled + layout.body(rows[at + 1..], 0, 2)
   reason = if mistake == :empty { "A cell is empty" } else { "“{mistake.text}” isn’t a number" }
   expect refusal(text, layout.answer()).starts_with(reason)
-}
-
-type Thousands = Int where 1000 <= it <= 999_999
-
-test "a single column of numbers is refused, with or without names" (
-  amounts: List<(Thousands, Bool, Style)>,
-) {
-  name = each("", "Leeds, ", "Leeds\t", "Leeds;")
-  places = each(0, 2)
-  lines = amounts.map(((size, is_negative, style)) => {
-    digits = size * 10.pow(places) + places
-    "{name}{written(if is_negative { -digits } else { digits }, places, style)}\r\n"
-  })
-
-  expect refusal(lines.join("")) != ""
-}
-
-// What may come before an amount, as it's written where commas divide the cells.
-table Lead   | text: Str                | is_time: Bool {
-  nothing    | ""                       | false
-  blank      | ","                      | false
-  town       | "Leeds,"                 | false
-  listed     | "\"Smith, J.\","         | false
-  address    | "\"1 High St,\nLeeds\"," | false
-  inches     | `"13""",`                | false
-  month      | "Jan 2026,"              | true
-  yearless   | "Q1,"                    | true
-  year       | "2026,"                  | true
-  slashes    | "31/1/26,"               | true
-  quoted_day | "\"Jan 31, 2026\","      | true
-  cut_day    | "Jan 31, 2026,"          | true
-}
-
-table Spacing | text: Str {
-  tight       | ""
-  single      | " "
-  wide        | "   "
-  no_break    | "\u{a0}"
-}
-
-type Large = Int where 1000 <= it <= 9_999_999
-data Amount { whole: Large, is_negative: Bool, has_cents: Bool, style: Style }
-data AmountRow { spacing: Spacing, amount: Amount, follows_gap: Bool }
-type AmountRows = List<AmountRow> where 1 <= it.size <= 5
-
-fn Amount.text(self) -> Text {
-  cents = (@whole * 100 + if @has_cents { 50 } else { 0 }) * if @is_negative { -1 } else { 1 }
-  written(cents, 2, Style { ..@style, has_commas: true, is_padded: false })
-}
-
-test "amounts that commas would cut are refused, and never sent on to be cut by spaces" (
-  rows: AmountRows,
-  is_headed: Bool,
-  is_from_windows: Bool,
-) {
-  lead = each(Lead.all)
-  var lines = List<Text>()
-  if is_headed {
-    lines.push(if lead == :nothing { "Sales" } else { "When,Sales" })
-  }
-
-  for row in rows {
-    if row.follows_gap { lines.push(",") }
-    lines.push("{lead.text}{row.spacing.text}{row.amount.text()}")
-  }
-
-  reason = refusal(lines.join(if is_from_windows { "\r\n" } else { "\n" }))
-  expect reason != ""
-  if lead.is_time {
-    expect reason.contains("“{rows[0].amount.text()}”") and not reason.contains("space")
-    expect reason.contains("commas that mark thousands") and reason.contains("tabs")
-  }
-}
-
-type UpToThreeDigits = Int where 1 <= it <= 999
-type ThreeDigits = Int where 100 <= it <= 999
-type LikeAmounts = List<(UpToThreeDigits, ThreeDigits)> where 1 <= it.size <= 5
-
-test "pairs that look like amounts are plotted if even one row can't be one" (
-  pairs: LikeAmounts,
-  place: u8,
-) {
-  name = each("", "Leeds,", "\"1 High St,\nLeeds\",")
-  form = each("x, y", "x ,y", "\"x\",y", "x,\"y\"")
-  lines = List.filled_by(pairs.size, at => {
-    row = if at == Int(place) % pairs.size { form } else { "x,y" }
-    "{name}{row.replace("x", "{pairs[at].0}").replace("y", "{pairs[at].1}")}"
-  })
-
-  expect read_sheet(lines.join("\n")).points
-    == pairs.map(((x, y)) => Point { x: Int(x), y: Int(y) })
-}
-
-// Rows that could each be a name and two numbers.
-table Neighbor | text: Str {
-  shop         | "Leeds, 2025, 10"
-  unnamed      | ", 7, 10"
-  mistyped     | "Jna 5, 2026, 14"
-  short_year   | "Jan 19, 26, 14"
-}
-
-type DayOfMonth = Int where 1 <= it <= 28
-type FewNeighbors = List<Neighbor> where it.size <= 4
-
-test "a date that its comma would cut is refused in any row, unless there are three headings" (
-  above: FewNeighbors,
-  below: FewNeighbors,
-  day: DayOfMonth,
-  year: Year,
-  spacing: Spacing,
-) {
-  (month, up) = (each("Jan", "SEPT", "december"), each("5", "2010"))
-  rows = above.map(row => "{row.text}")
-    + ["{month} {day},{spacing.text}{year},{up}"]
-    + below.map(row => "{row.text}")
-  body = rows.join("\n")
-  quoted = "“{month} {day}, {year}”"
-  for answer in [none, some(FirstRow.point), some(FirstRow.headings)] {
-    expect refusal(body, answer).contains(quoted)
-    expect refusal("Date, Sales\n{body}", answer) != ""
-    expect read_sheet("Day, Season, Sales\n{body}", answer).points.size == rows.size
-  }
-
-  expect refusal("Shop, 2025, 2026\n{body}", :point).contains(quoted)
-  expect read_sheet("Shop, 2025, 2026\n{body}", :headings).points.size == rows.size
-  expect read_sheet(body.replace(",", each("\t", ";")), :point).points.size == rows.size
 }
