@@ -5,16 +5,14 @@ import ../chart/frame { Axis, Frame }
 import ../dataset { Dataset }
 import ../rules/line { Point, max_points }
 import ../rules/point_name { tell_apart }
+import ./columns { read_across, read_up }
 import ./cut_cell { refuse_cut_cells }
 import ./entry { entries_of }
 import ./grid { split_cells }
 import ./headings { FirstRow, Unsure, has_digit, take_titles }
-import ./number { read_number }
-import ./refusal { Unreadable, empty_cell }
-import ./rounding { Column, fit_column, max_digits }
+import ./refusal { Unreadable }
 import ./time_cell { DateOrder, is_time }
-import ./time_column { UnsureOfOrder, read_times }
-import ./unit { find_clash }
+import ./time_column { UnsureOfOrder }
 
 // The median line weighs every pair at each move of a point, which gets slow with more than this.
 pub const max_rows = 100
@@ -50,25 +48,13 @@ pub fn read_sheet(text: Str, answer: FirstRow? = none, order: DateOrder? = none)
     fail Unreadable { reason: "That’s {entries.size} rows, and the chart takes up to {max_rows}." }
   }
 
-  across_cells = entries.map(entry => entry.across)
-  times = read_times(titles.across, across_cells, order)
-  xs = if times is some(found) {
-    Column { coordinates: found.coordinates, places: 0, is_rounded: false }
-  } else {
-    read_column(
-      titles.across,
-      across_cells,
-      example: "1234.5, or as a time like Jan 2026 or 31 Jan 2026",
-    )
-  }
-
-  ys = read_column(titles.up, entries.map(entry => entry.up))
-  across = Axis.around(xs.coordinates, titles.across, xs.places, times?.period)
-  up = Axis.around(ys.coordinates, titles.up, ys.places)
+  xs = read_across(titles.across, entries.map(entry => entry.across), order)
+  ys = read_up(titles.up, entries.map(entry => entry.up))
+  (across, up) = (xs.axis, ys.axis)
 
   given = List.filled_by(entries.size, i => if not entries[i].name.is_empty() {
     entries[i].name
-  } else if times is none {
+  } else if across.period is none {
     "Point {i + 1}"
   } else {
     entries[i].across
@@ -76,7 +62,7 @@ pub fn read_sheet(text: Str, answer: FirstRow? = none, order: DateOrder? = none)
 
   var names = tell_apart(given, xs.coordinates.map(x => across.period?.written(x)))
   for at, edit name in names {
-    name.is_time = times is not none and name.given == entries[at].across
+    name.is_time = across.period is not none and name.given == entries[at].across
   }
 
   var rounded = List<Axis>()
@@ -89,27 +75,4 @@ pub fn read_sheet(text: Str, answer: FirstRow? = none, order: DateOrder? = none)
     points: List.filled_by(entries.size, i => Point { x: xs.coordinates[i], y: ys.coordinates[i] }),
     names,
   }
-}
-
-fn read_column(label: Str, cells: [Text], example: Str = "1234.5") -> Column fails Unreadable {
-  numbers = cells.map(cell => read_number(cell) else fail not_a_number(cell, example))
-  if find_clash(numbers.map(number => number.unit)) is some((first, second)) {
-    fail Unreadable {
-      reason: "The column “{label}” mixes units, as in “{cells[first]}” and “{cells[second]}”. Put all its numbers in one unit.",
-    }
-  }
-
-  fit_column(numbers.map(number => number.value)) catch misfit {
-    fail Unreadable {
-      reason: match misfit {
-        :too_large => "The column “{label}” needs more than {max_digits} digits, even as whole numbers. Change its unit."
-        :too_close => "The numbers in the column “{label}” differ, but would all be the same once rounded to {max_digits} digits. Subtract what they share, or change their unit."
-      },
-    }
-  }
-}
-
-fn not_a_number(cell: Str, example: Str) -> Unreadable {
-  if cell.is_empty() { return empty_cell }
-  Unreadable { reason: "“{cell}” isn’t a number that this page can read. Write it like {example}." }
 }
