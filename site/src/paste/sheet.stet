@@ -1,15 +1,15 @@
 // Turns cells that were copied from a spreadsheet into a dataset. No row is ever dropped, and the
 // dataset lists any column that had to be rounded.
 import unicode
-import ../chart/frame { Axis, Frame }
+import ../chart/frame { Frame }
 import ../dataset { Dataset }
 import ../rules/line { Point, max_points }
-import ../rules/point_name { tell_apart }
-import ./columns { read_across, read_up }
+import ./columns { AxisColumn, read_across, read_up }
 import ./cut_cell { refuse_cut_cells }
-import ./entry { entries_of }
+import ./entry { Entry, entries_of }
 import ./grid { split_cells }
 import ./headings { FirstRow, Unsure, has_digit, take_titles }
+import ./names { name_points }
 import ./refusal { Unreadable }
 import ./time_cell { DateOrder, is_time }
 import ./time_column { UnsureOfOrder }
@@ -39,40 +39,31 @@ pub fn read_sheet(text: Str, answer: FirstRow? = none, order: DateOrder? = none)
     if rows.all(row => is_time(row.across)) { result.points.size == rows.size }
   }
 
+  // Each step may refuse the sheet or ask about it, and the first to do so is the one that's heard.
   grid = split_cells(text)
   refuse_cut_cells(grid, answer)
   var entries = entries_of(grid)
   titles = take_titles(edit entries, answer)
-  if entries.is_empty() { fail Unreadable { reason: "There are no numbers here yet." } }
-  if entries.size > max_rows {
-    fail Unreadable { reason: "That’s {entries.size} rows, and the chart takes up to {max_rows}." }
+  refuse_row_count(entries.size)
+  across = read_across(titles.across, entries.map(entry => entry.across), order)
+  up = read_up(titles.up, entries.map(entry => entry.up))
+  dataset_of(entries, across, up)
+}
+
+fn refuse_row_count(count: Size) fails Unreadable {
+  if count == 0 { fail Unreadable { reason: "There are no numbers here yet." } }
+  if count > max_rows {
+    fail Unreadable { reason: "That’s {count} rows, and the chart takes up to {max_rows}." }
   }
+}
 
-  xs = read_across(titles.across, entries.map(entry => entry.across), order)
-  ys = read_up(titles.up, entries.map(entry => entry.up))
-  (across, up) = (xs.axis, ys.axis)
-
-  given = List.filled_by(entries.size, i => if not entries[i].name.is_empty() {
-    entries[i].name
-  } else if across.period is none {
-    "Point {i + 1}"
-  } else {
-    entries[i].across
-  })
-
-  var names = tell_apart(given, xs.coordinates.map(x => across.period?.written(x)))
-  for at, edit name in names {
-    name.is_time = across.period is not none and name.given == entries[at].across
-  }
-
-  var rounded = List<Axis>()
-  if xs.is_rounded { rounded.push(across) }
-  if ys.is_rounded { rounded.push(up) }
+fn dataset_of(entries: [Entry], across: AxisColumn, up: AxisColumn) -> Dataset {
+  (xs, ys) = (across.coordinates, up.coordinates)
   Dataset {
-    frame: Frame { across, up },
+    frame: Frame { across: across.axis, up: up.axis },
+    points: List.filled_by(entries.size, at => Point { x: xs[at], y: ys[at] }),
+    names: name_points(entries, across),
     is_pasted: true,
-    rounded,
-    points: List.filled_by(entries.size, i => Point { x: xs.coordinates[i], y: ys.coordinates[i] }),
-    names,
+    rounded: [across, up].filter(column => column.is_rounded).map(column => column.axis),
   }
 }

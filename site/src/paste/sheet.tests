@@ -1,3 +1,4 @@
+import ../chart/frame { Axis }
 import ../rules/helpers { points_at }
 import ./drawn_sheet { DrawnRow, DrawnRows, Figure, Layout, Style, is_exactly }
 import ./number { read_number }
@@ -22,14 +23,6 @@ expect refusal("x, y").contains("no numbers")
 expect refusal("1, 2\n".repeat(100)) == ""
 expect refusal("1, 2\n".repeat(101)).starts_with("That’s 101 rows")
 expect refusal("2026, 2027\n" + "1, 2\n".repeat(100), :point).starts_with("That’s 101 rows")
-
-test "a point with no name is named by its time, as it was pasted" {
-  found = read_sheet("Leeds\tMar-26\t1\n\tDECEMBER 2025\t2")
-  expect found.names.map(name => name.full()) == ["Leeds", "DECEMBER 2025"]
-  expect found.points.map(point => found.frame.across.number(point.x)) == ["Mar 2026", "Dec 2025"]
-  expect read_sheet("Year, Sales\n2019, 5").names.map(name => name.full()) == ["2019"]
-  expect read_sheet("Ads, Sales\n2019, 5").names.map(name => name.full()) == ["Point 1"]
-}
 
 test "every row becomes its own point, inside a chart of a few ticks" (rows: List<(i32, i16)>) {
   points = rows.map(((x, y)) => Point { x: Int(x) % 1_000_000_000, y: Int(y) })

@@ -1,8 +1,8 @@
 // What each point is called, so that those pasted under one name can be told apart.
 import unicode
 
-// `added` is the point's time or its place, if it shares its given name. `is_time` says that the
-// given name is the point's own time.
+// If a point shares its given name, `added` is its time, or else its place among the points, as in
+// "point 3". `is_time` says that the given name is the point's own time.
 pub data PointName { given: Text, added: Text? = none, is_time: Bool = false }
 
 pub fn PointName.full(self) -> Text {
@@ -20,53 +20,59 @@ pub proof fn additions_show(first: PointName, second: PointName) {
 // Names are the same whatever their capitals or spacing.
 pub fn key_of(name: Str) -> Text { unicode.name_key(unicode.words(name).list().join(" ")) }
 
-spec fn are_namesakes(given: [Text], a: Int, b: Int) -> Bool {
-  0 <= a < given.size and 0 <= b < given.size and a != b and key_of(given[a]) == key_of(given[b])
+spec fn are_namesakes(names: [PointName], a: Int, b: Int) -> Bool {
+  0 <= a < names.size
+    and 0 <= b < names.size
+    and a != b
+    and key_of(names[a].given) == key_of(names[b].given)
 }
 
 // Whether a point has a time that no namesake has, and that doesn't make it another's name.
-spec fn time_helps(given: [Text], times: [Text?], at: Int) -> Bool {
-  0 <= at < given.size
-    and times.size == given.size
+spec fn time_helps(names: [PointName], times: [Text?], at: Int) -> Bool {
+  0 <= at < names.size
+    and times.size == names.size
     and times[at] is some(time)
-    and every other, name in given {
-      not (are_namesakes(given, at, other) and times[other] == time)
-        and key_of(name) != key_of(PointName { given: given[at], added: time }.full())
+    and every other, name in names {
+      not (are_namesakes(names, at, other) and times[other] == time)
+        and key_of(name.given) != key_of(PointName { given: names[at].given, added: time }.full())
     }
 }
 
-spec fn is_right_addition(given: [Text], times: [Text?], at: Int, added: Text?) -> Bool {
-  if not any other in 0..given.size { are_namesakes(given, at, other) } { return added is none }
-  if time_helps(given, times, at) { added == times[at] } else { added == "point {at + 1}" }
+spec fn is_right_addition(names: [PointName], times: [Text?], at: Int, added: Text?) -> Bool {
+  if not any other in 0..names.size { are_namesakes(names, at, other) } { return added is none }
+  if time_helps(names, times, at) { added == times[at] } else { added == "point {at + 1}" }
 }
 
-// `times` has each point's time as the page writes it, if it has one. None may read as a place.
-pub fn tell_apart(given: [Text], times: [Text?]) -> List<PointName> {
-  require times.size == given.size
+// Gives each name its added part, and changes nothing else. `times` has each point's time as the
+// page writes it, if it has one. None may read as a place.
+pub fn tell_apart(names: [PointName], times: [Text?]) -> List<PointName> {
+  require times.size == names.size
   require not times.any(time => time is some(written) and written.starts_with("point "))
-  claim result.size == given.size
+  claim result.size == names.size
   claim every at, name in result {
-    name.given == given[at] and is_right_addition(given, times, at, name.added)
+    name.given == names[at].given
+      and name.is_time == names[at].is_time
+      and is_right_addition(names, times, at, name.added)
   }
 
   // Points that share a name differ in the part that's never shortened.
   claim every a, first in result {
     every b, second in result {
-      if are_namesakes(given, a, b) { first.added != second.added }
+      if are_namesakes(names, a, b) { first.added != second.added }
     }
   }
 
-  keys = given.map(name => key_of(name))
-  List.filled_by(given.size, at => PointName {
-    given: given[at],
-    added: addition(at, given, keys, times),
+  keys = names.map(name => key_of(name.given))
+  List.filled_by(names.size, at => PointName {
+    ..names[at],
+    added: addition(at, names, keys, times),
   })
 }
 
-fn addition(at: Size, given: [Text], keys: [Text], times: [Text?]) -> Text? {
-  proved require at < given.size and keys.size == given.size and times.size == given.size
-  proved require every other, name in given { keys[other] == key_of(name) }
-  claim is_right_addition(given, times, at, result)
+fn addition(at: Size, names: [PointName], keys: [Text], times: [Text?]) -> Text? {
+  proved require at < names.size and keys.size == names.size and times.size == names.size
+  proved require every other, name in names { keys[other] == key_of(name.given) }
+  claim is_right_addition(names, times, at, result)
 
   var is_name_shared = false, is_time_shared = false
   for other, key in keys {
@@ -82,7 +88,7 @@ fn addition(at: Size, given: [Text], keys: [Text], times: [Text?]) -> Text? {
   if not is_name_shared { return none }
   if times[at] is some(time)
       and not is_time_shared
-      and not keys.has(key_of(PointName { given: given[at], added: time }.full())) {
+      and not keys.has(key_of(PointName { given: names[at].given, added: time }.full())) {
     return time
   }
 

@@ -1,7 +1,15 @@
-import ../paste/paste_helpers { sheet_text }
-import ../paste/sheet { read_sheet }
+import ./paste_helpers { sheet_text }
+import ./sheet { read_sheet }
 
 fn names_in(rows: Str) -> List<Text> { read_sheet(sheet_text(rows)).names.map(name => name.full()) }
+
+test "a point with no name is named by its time, as it was pasted" {
+  found = read_sheet("Leeds\tMar-26\t1\n\tDECEMBER 2025\t2")
+  expect found.names.map(name => name.full()) == ["Leeds", "DECEMBER 2025"]
+  expect found.points.map(point => found.frame.across.number(point.x)) == ["Mar 2026", "Dec 2025"]
+  expect read_sheet("Year, Sales\n2019, 5").names.map(name => name.full()) == ["2019"]
+  expect read_sheet("Ads, Sales\n2019, 5").names.map(name => name.full()) == ["Point 1"]
+}
 
 test "a shared name gets its time as the page writes it, and not as it was pasted" {
   expect names_in("A|2026 q1|1 / B|Q1 2026|2 / A|Q4 2025|3") == ["A, Q1 2026", "B", "A, Q4 2025"]
