@@ -5,6 +5,7 @@ import extra/data_table
 import ../chart/short_name { ShortName }
 import ../dataset { Dataset }
 import ../rules/influence { swing }
+import ../rules/line { max_points }
 import ../rules/name_order { calendar_ranks }
 import ./audit { Audit }
 
@@ -18,6 +19,9 @@ const columns: List<data_table.Column> = [
   data_table.column("slope", "Slope", numeric: true),
   data_table.column("change", "Change"),
 ]
+
+// Ranks sort as text, so all get as many digits as the largest could need.
+const rank_digits = "{max_points}".size
 
 // Losing the slope counts as a larger change than any other.
 const total_loss = F64.max_value()
@@ -34,7 +38,7 @@ fn rows_of(audit: Audit) -> List<Row> {
     Row {
       at,
       name: audit.dataset.names[at].full(),
-      rank: ranks[at].zero_pad(3),
+      rank: ranks[at].zero_pad(rank_digits),
       slope: refit?.slope().to_float(),
       change,
     }

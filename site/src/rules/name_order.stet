@@ -1,9 +1,18 @@
-// The order of the points' names, when there's time across.
+// The order of the points' names, when there's time across. A point's rank in an order is how many
+// points come before it, so those that tie have the same rank.
 import ./line { Point }
 import ./point_name { PointName, key_of }
 
-// Points sort by their name's place, then by time, and then by their full name.
+// Points sort by the rank that they share with their namesakes, then by time, and then by the rank
+// of their own full name.
 type SortKey = (Int, Int, Int)
+
+// This is below every alphabetical rank, so names that are times come first, and go by time alone.
+const rank_of_times = -1
+
+// Any one value would do. Two other names that tie in the alphabet mustn't be parted by their
+// times.
+const ignored_time = 0
 
 spec fn share_a_name(names: [PointName], a: Int, b: Int) -> Bool {
   0 <= a < names.size and 0 <= b < names.size and key_of(names[a].given) == key_of(names[b].given)
@@ -15,7 +24,7 @@ spec fn is_other_name(names: [PointName], at: Int) -> Bool {
     and every other in 0..names.size { other == at or not share_a_name(names, at, other) }
 }
 
-// How many points come before each. `alphabetical` has the same for their full names as plain text.
+// Each point's rank in the table. `alphabetical` has the ranks of their full names as plain text.
 // Times come first, and points that share a name are kept together, where the first would be.
 pub fn calendar_ranks(names: [PointName], points: [Point], alphabetical: [Int]) -> List<Int> {
   require points.size == names.size and alphabetical.size == names.size
@@ -42,29 +51,34 @@ pub fn calendar_ranks(names: [PointName], points: [Point], alphabetical: [Int]) 
   }
 
   name_keys = names.map(name => key_of(name.given))
-  places = List.filled_by(names.size, at => if names[at].is_time { -1 } else { alphabetical[at] })
+  name_ranks = List.filled_by(names.size, at => if names[at].is_time {
+    rank_of_times
+  } else {
+    alphabetical[at]
+  })
+
   ranks_of(List.filled_by(names.size, at => {
-    (place, is_shared) = first_place(at, name_keys, places)
-    time: Int = if is_shared or names[at].is_time { points[at].x } else { 0 }
-    (place, time, alphabetical[at])
+    (shared_rank, is_shared) = lowest_rank(at, name_keys, name_ranks)
+    time: Int = if is_shared or names[at].is_time { points[at].x } else { ignored_time }
+    (shared_rank, time, alphabetical[at])
   }))
 }
 
-// The first place that any point of this one's name has, and whether there's another such point.
-fn first_place(at: Size, name_keys: [Text], places: [Int]) -> (Int, Bool) {
-  proved require at < name_keys.size and places.size == name_keys.size
-  claim every other, key in name_keys { key != name_keys[at] or result.0 <= places[other] }
-  claim any other, key in name_keys { key == name_keys[at] and result.0 == places[other] }
+// The lowest rank that any point of this one's name has, and whether there's another such point.
+fn lowest_rank(at: Size, name_keys: [Text], name_ranks: [Int]) -> (Int, Bool) {
+  proved require at < name_keys.size and name_ranks.size == name_keys.size
+  claim every other, key in name_keys { key != name_keys[at] or result.0 <= name_ranks[other] }
+  claim any other, key in name_keys { key == name_keys[at] and result.0 == name_ranks[other] }
   claim result.1 == any other, key in name_keys { other != at and key == name_keys[at] }
 
-  var first = at, is_shared = false
+  var lowest = at, is_shared = false
   for other, key in name_keys {
     if key != name_keys[at] { continue }
     if other != at { is_shared = true }
-    if places[other] < places[first] { first = other }
+    if name_ranks[other] < name_ranks[lowest] { lowest = other }
   }
 
-  (places[first], is_shared)
+  (name_ranks[lowest], is_shared)
 }
 
 fn ranks_of(keys: [SortKey]) -> List<Int> {
