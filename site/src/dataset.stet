@@ -41,7 +41,7 @@ pub fn Dataset.reaching(self, time: Coordinate) -> Dataset {
   claim result.points == @points and result.names == @names
 
   (times, axis) = (@points.map(point => point.x) + [time], @frame.across)
-  across = Axis.around(times, axis.label, axis.places, axis.period)
+  across = Axis.around(times, axis.title, axis.places, axis.period)
   Dataset { ..self, frame: Frame { ..@frame, across } }
 }
 

@@ -22,8 +22,8 @@ table hundredths(member: Quartet) -> [Int; 11] {
 }
 
 const shared_frame = Frame {
-  across: Axis { label: "x", high: 2000, step: 200, places: 2 },
-  up: Axis { label: "y", high: 1600, step: 200, places: 2 },
+  across: Axis { title: "x", high: 2000, step: 200, places: 2 },
+  up: Axis { title: "y", high: 1600, step: 200, places: 2 },
 }
 
 pub fn Quartet.dataset(self) -> Dataset {

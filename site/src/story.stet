@@ -35,13 +35,13 @@ const ads = "Ad spending ($ thousands)"
 const sales = "Sales ($ thousands)"
 
 pub const close_frame = Frame {
-  across: Axis { label: ads, high: 200, step: 20 },
-  up: Axis { label: sales, high: 160, step: 20 },
+  across: Axis { title: ads, high: 200, step: 20 },
+  up: Axis { title: sales, high: 160, step: 20 },
 }
 
 pub const wide_frame = Frame {
-  across: Axis { label: ads, high: 400, step: 40 },
-  up: Axis { label: sales, high: 320, step: 40 },
+  across: Axis { title: ads, high: 400, step: 40 },
+  up: Axis { title: sales, high: 320, step: 40 },
 }
 
 // The total that's shown for the revealed line.

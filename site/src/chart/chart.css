@@ -11,7 +11,7 @@
 .title.up { grid-area: up-title; margin-bottom: 0.25rem }
 .title.across { grid-area: across-title; text-align: right }
 
-/* Each number's box has no size along its axis, so that it's centered on its grid line. */
+/* Each label's box has no size along its axis, so that it's centered on its grid line. */
 .ticks { display: flex; justify-content: space-between; white-space: nowrap }
 .ticks div { display: flex }
 .ticks.up { grid-area: up; flex-direction: column-reverse }
@@ -19,9 +19,9 @@
 .ticks.across { grid-area: across }
 .ticks.across div { width: 0; justify-content: center }
 
-/* The end numbers may reach a little way into the page's margins, and long ones are given room. */
-.ticks.up { min-width: calc(var(--first-number) / 2 - 1.25rem) }
-.chart { padding-right: calc(var(--last-number) / 2 - 0.75rem) }
+/* The end labels may reach a little way into the page's margins, and long ones are given room. */
+.ticks.up { min-width: calc(var(--first-label) / 2 - 1.25rem) }
+.chart { padding-right: calc(var(--last-label) / 2 - 0.75rem) }
 
 .plot { grid-area: plot; position: relative }
 

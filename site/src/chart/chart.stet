@@ -10,16 +10,16 @@ pub view Chart(
   marks: view() = view() {},
   overlay: view() = view() {},
 ) {
-  live numbers = frame.across.thinned_numbers()
+  live labels = frame.across.thinned_labels()
 
   <div
     class="chart"
-    style.--first-number="{@numbers[0]?.char_count() else 0}ch"
-    style.--last-number="{@numbers[@numbers.size - 1]?.char_count() else 0}ch"
+    style.--first-label="{@labels[0]?.char_count() else 0}ch"
+    style.--last-label="{@labels[@labels.size - 1]?.char_count() else 0}ch"
   >
-    <div class="title up">"↑ {frame.up.label}"</div>
+    <div class="title up">"↑ {frame.up.title}"</div>
     <div class="ticks up" aria-hidden="true">
-      for number in frame.up.numbers() { <div><span>{number}</span></div> }
+      for shown in frame.up.tick_labels() { <div><span>{shown}</span></div> }
     </div>
     <div class="plot">
       <svg viewBox="0 0 {width} {frame.height}" role="img" aria-label={label}>
@@ -32,13 +32,13 @@ pub view Chart(
       overlay()
     </div>
     <div class="ticks across" aria-hidden="true">
-      for at, number in @numbers key at {
+      for at, thinned in @labels key at {
         <div>
-          if number is some(shown) { <span>{shown}</span> }
+          if thinned is some(shown) { <span>{shown}</span> }
         </div>
       }
     </div>
-    <div class="title across">"{frame.across.label} →"</div>
+    <div class="title across">"{frame.across.title} →"</div>
   </div>
 }
 

@@ -15,7 +15,7 @@ const characters_across = 35
 // An axis has a tick at every `step`, and its coordinates have this many decimal `places`. On an
 // axis of times, they count a `period`.
 pub data Axis {
-  label: Text,
+  title: Text,
   low: Coordinate = 0,
   high: Coordinate,
   step: Int,
@@ -44,7 +44,7 @@ pub data Square { x: F64, y: F64, side: F64 }
 // An axis that has round ticks, and room for all these coordinates.
 pub fn Axis.around(
   coordinates: [Coordinate],
-  label: Str,
+  title: Str,
   places: Size,
   period: Period? = none,
 ) -> Axis {
@@ -58,7 +58,7 @@ pub fn Axis.around(
   start = if least >= 0 { max(least - margin, 0) } else { least - margin }
   low = start.floor_div(step) * step
   var axis = Axis {
-    label,
+    title,
     low,
     high: low + (most + margin - low).ceil_div(step) * step,
     step,
@@ -67,7 +67,7 @@ pub fn Axis.around(
   }
 
   // Too few labels means an odd number of steps. One more puts a tick in the middle, for a third.
-  if axis.thinned_numbers().count(number => number is not none) < 3 { axis.high += step }
+  if axis.thinned_labels().count(label => label is not none) < 3 { axis.high += step }
   axis
 }
 
@@ -97,7 +97,7 @@ fn round_step(at_least: Int) -> Int {
 pub fn Axis.unit(self) -> Fraction { ratio(1, 10.pow(@places)) }
 
 // The time that a coordinate stands for, or the number with no needless zeros.
-pub fn Axis.number(self, coordinate: Int) -> Text {
+pub fn Axis.label_at(self, coordinate: Int) -> Text {
   @written(coordinate, @needs_commas(coordinate))
 }
 
@@ -118,18 +118,18 @@ pub fn Axis.ticks(self) -> List<Int> {
   List.filled_by((@high - @low) / @step + 1, i => @low + i * @step)
 }
 
-// The number at each tick. If one of them marks its thousands, they all do.
-pub fn Axis.numbers(self) -> List<Text> {
+// The label at each tick. If one of them marks its thousands, they all do.
+pub fn Axis.tick_labels(self) -> List<Text> {
   has_commas = @needs_commas(@low) or @needs_commas(@high)
   @ticks().map(tick => @written(tick, has_commas))
 }
 
 // The same, but only at every second or third tick or so, if they're too long to go side by side.
-pub fn Axis.thinned_numbers(self) -> List<Text?> {
-  numbers = @numbers()
-  longest = numbers.map(number => number.char_count()).max() else panic("an axis has ticks")
-  stride = ((numbers.size - 1) * (longest + 1)).ceil_div(characters_across)
-  List.filled_by(numbers.size, at => if at % stride == 0 { some(numbers[at]) } else { none })
+pub fn Axis.thinned_labels(self) -> List<Text?> {
+  labels = @tick_labels()
+  longest = labels.map(label => label.char_count()).max() else panic("an axis has ticks")
+  stride = ((labels.size - 1) * (longest + 1)).ceil_div(characters_across)
+  List.filled_by(labels.size, at => if at % stride == 0 { some(labels[at]) } else { none })
 }
 
 // How far along the axis a coordinate is, from 0 to 1.

@@ -1,22 +1,22 @@
 import time { Date }
 
 const sample = Frame {
-  across: Axis { label: "Across", low: -100, high: 200, step: 100 },
-  up: Axis { label: "Up", low: 1000, high: 1240, step: 60, places: 2 },
+  across: Axis { title: "Across", low: -100, high: 200, step: 100 },
+  up: Axis { title: "Up", low: 1000, high: 1240, step: 60, places: 2 },
 }
 
 expect sample.across.ticks() == [-100, 0, 100, 200]
-expect [1000, 1060, 1234, 0].map(y => sample.up.number(y)) == ["10", "10.6", "12.34", "0"]
-expect [202_700, 1_234_500].map(y => sample.up.number(y)) == ["2027", "12,345"]
+expect [1000, 1060, 1234, 0].map(y => sample.up.label_at(y)) == ["10", "10.6", "12.34", "0"]
+expect [202_700, 1_234_500].map(y => sample.up.label_at(y)) == ["2027", "12,345"]
 expect sample.spot(Point { x: 50, y: 1060 }) == Spot { x: 300.0, y: 360.0 }
 expect sample.point_at(Spot { x: 300.9, y: 360.9 }) == Point { x: 50, y: 1060 }
 expect sample.point_at(Spot { x: -50.0, y: -50.0 }) == Point { x: -100, y: 1240 }
 
-fn numbers_around(least: Coordinate, most: Coordinate) -> Text {
-  Axis.around([least, most], "Sales", 0).numbers().join(" ")
+fn labels_around(least: Coordinate, most: Coordinate) -> Text {
+  Axis.around([least, most], "Sales", 0).tick_labels().join(" ")
 }
 
-test numbers_around {
+test labels_around {
   5200, 11_000   => "4,000 6,000 8,000 10,000 12,000"
   -11_000, -5200 => "−12,000 −10,000 −8,000 −6,000 −4,000"
   1000, 30_000   => "0 10,000 20,000 30,000 40,000"
@@ -28,8 +28,8 @@ test "any axis keeps three labels or more, evenly spaced" (a: i32, b: i32) {
   least = Int(a) % 1_000_000_000
   most = min(least + Int(b).abs() / each(1, 1000, 100_000_000), 999_999_999)
   axis = Axis.around([least, most], "Ads", each(0, 4, 9))
-  numbers = axis.thinned_numbers()
-  labeled = axis.ticks().filter(tick => numbers[(tick - axis.low) / axis.step] is not none)
+  labels = axis.thinned_labels()
+  labeled = axis.ticks().filter(tick => labels[(tick - axis.low) / axis.step] is not none)
   expect labeled.size >= 3
   for at in 1..labeled.size {
     expect labeled[at] - labeled[at - 1] == labeled[1] - labeled[0]
@@ -38,7 +38,7 @@ test "any axis keeps three labels or more, evenly spaced" (a: i32, b: i32) {
 
 fn times_around(period: Period, from: Str, to: Str) -> Text {
   ends = [from, to].map(text => period.coordinate(Date.parse(text) else panic("the date exists")))
-  Axis.around(ends, "When", 0, period).thinned_numbers().filter_map(label => label).join(", ")
+  Axis.around(ends, "When", 0, period).thinned_labels().filter_map(label => label).join(", ")
 }
 
 test times_around {

@@ -9,7 +9,7 @@ pub view PointHandles(frame: Frame, points: [Point], names: [Text], on.move: Mov
   for at, point in points key at {
     <Handle
       aria-label="Move {names[at]}"
-      data-tip="{names[at]}: {frame.across.number(point.x)} across, {frame.up.number(point.y)} up"
+      data-tip="{names[at]}: {frame.across.label_at(point.x)} across, {frame.up.label_at(point.y)} up"
       frame={frame}
       at={point}
       on.move={on.move(Move { at, to: value })}

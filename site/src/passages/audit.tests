@@ -27,8 +27,8 @@ fn expect_it_can_be_shown(dataset: Dataset) {
   (frame, results) = (dataset.frame, Audit(dataset))
   for axis in [frame.across, frame.up] {
     for at, tick in axis.ticks() {
-      expect number_in(axis.numbers()[at]) == F64(tick) / F64(10.pow(axis.places))
-      expect number_in(axis.number(tick)) == F64(tick) / F64(10.pow(axis.places))
+      expect number_in(axis.tick_labels()[at]) == F64(tick) / F64(10.pow(axis.places))
+      expect number_in(axis.label_at(tick)) == F64(tick) / F64(10.pow(axis.places))
     }
   }
 

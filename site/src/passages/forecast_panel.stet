@@ -24,7 +24,7 @@ pub view AheadField(period: Period, edit typed: Text) {
 }
 
 pub view Forecasts(dataset: Dataset, time: Coordinate, best: Line?, median: Line?) {
-  when = dataset.frame.across.number(time)
+  when = dataset.frame.across.label_at(time)
 
   <Readings>
     <Reading

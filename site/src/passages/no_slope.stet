@@ -10,7 +10,7 @@ pub view NoSlope(frame: Frame, points: [Point]) {
       " It takes at least two points, at different places across."
     } else {
       <b>"No slope can be fitted."</b>
-      " Every point has the same horizontal position, {frame.across.number(points[0].x)}. A slope "
+      " Every point has the same horizontal position, {frame.across.label_at(points[0].x)}. A slope "
       "is rise divided by run, and these points have no run. Every line through their average "
       "makes exactly the same squares, however it tilts, so there’s no way to choose."
     }

@@ -5,8 +5,8 @@ import ../rules/ends { left_x, max_height, right_x }
 import ../story { close_frame, months, months_line }
 
 pub const map_frame = Frame {
-  across: Axis { label: "Height of the left end", high: max_height, step: 20 },
-  up: Axis { label: "Height of the right end", high: max_height, step: 20 },
+  across: Axis { title: "Height of the left end", high: max_height, step: 20 },
+  up: Axis { title: "Height of the right end", high: max_height, step: 20 },
   height: width,
 }
 

@@ -127,5 +127,5 @@ fn rounding_note(axis: Axis) -> Text {
     axis.places.with_noun("decimal", "decimals")
   }
 
-  "The column “{axis.label}” was rounded to {kept}."
+  "The column “{axis.title}” was rounded to {kept}."
 }

@@ -4,7 +4,7 @@ import ./sheet { read_sheet }
 
 test "a heading in any alphabet may have a number in it" {
   heading = each("Продажи 2026", "2026年の売上", "Έτος 1")
-  expect read_sheet("{heading}\tProfit\n1\t2").frame.across.label == heading
+  expect read_sheet("{heading}\tProfit\n1\t2").frame.across.title == heading
 }
 
 expect refusal("Q1, Q2\n3, 4", :headings) == ""
@@ -24,7 +24,7 @@ test "a first row that could be a point or headings isn't guessed at" {
 test "the same word twice on top is asked about in any case, and two different words aren't" {
   top = each("pending\tPending", "НЕТ\t нет")
   expect read_sheet("Leeds\t{top}\nYork\t1\t2") fails Unsure { .. }
-  expect read_sheet("Leeds\tTBD\tpending\nYork\t1\t2").frame.up.label == "pending"
+  expect read_sheet("Leeds\tTBD\tpending\nYork\t1\t2").frame.up.title == "pending"
   expect read_sheet("Leeds\t5\t5\nYork\t1\t2").points.size == 2
 }
 
@@ -46,12 +46,12 @@ test "above a column of times, a first row with a time across is never headings"
 
 test "times may still be the headings of plain numbers" {
   across = read_sheet("Jan\tFeb\n1\t2\n3\t4").frame.across
-  expect across.label == "Jan" and across.period is none
+  expect across.title == "Jan" and across.period is none
 }
 
 fn titles(text: Str) -> (Text, Text) {
   frame = read_sheet(text).frame
-  (frame.across.label, frame.up.label)
+  (frame.across.title, frame.up.title)
 }
 
 test "a heading may be empty, but only above times" {
@@ -96,5 +96,5 @@ test "two years at the top of a sheet are never taken for a point unasked" (
   }
 
   headed = read_sheet(text, :headings)
-  expect headed.points.size == rows.size and headed.frame.up.label == "{years.1}"
+  expect headed.points.size == rows.size and headed.frame.up.title == "{years.1}"
 }

@@ -8,8 +8,8 @@ test "cells from a spreadsheet keep their headings, names and decimals" {
   found = read_sheet("Shop\tStaff\tProfit\r\nLeeds\t12\t$1,200.5\r\n\t\t\r\nYork\t7\t-$30.25\r\n")
   expect found.names.map(name => name.full()) == ["Leeds", "York"]
   expect found.points == points_at([(12, 120_050), (7, -3025)])
-  expect found.frame.across == Axis { label: "Staff", low: 6, high: 13, step: 1, places: 0 }
-  expect found.frame.up.label == "Profit" and found.frame.up.places == 2
+  expect found.frame.across == Axis { title: "Staff", low: 6, high: 13, step: 1, places: 0 }
+  expect found.frame.up.title == "Profit" and found.frame.up.places == 2
 }
 
 test "typed pairs need no headings or names" {
@@ -71,8 +71,8 @@ fn expect_read_back(layout: Layout, rows: [DrawnRow], x_places: Size, y_places: 
 
   found = read_sheet(text, layout.answer())
   (across, up) = (found.frame.across, found.frame.up)
-  expect across.label == (layout.headings?.across else "Across")
-  expect up.label == (layout.headings?.up else "Up")
+  expect across.title == (layout.headings?.across else "Across")
+  expect up.title == (layout.headings?.up else "Up")
   expect found.points.size == rows.size and found.names.size == rows.size
   expect found.rounded.is_empty()
   for at, row in rows {
