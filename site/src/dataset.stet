@@ -1,5 +1,7 @@
 // Some named points, with the chart that they're drawn in.
-import ./chart/frame { Axis, Frame }
+import ./chart/axis { Axis }
+import ./chart/axis_choice { axis_around }
+import ./chart/frame { Frame }
 import ./rules/forecast { Ahead, time_ahead }
 import ./rules/fraction { Fraction, ratio }
 import ./rules/least_squares { best_line, share_one_x }
@@ -41,7 +43,7 @@ pub fn Dataset.reaching(self, time: Coordinate) -> Dataset {
   claim result.points == @points and result.names == @names
 
   (times, axis) = (@points.map(point => point.x) + [time], @frame.across)
-  across = Axis.around(times, axis.title, axis.places, axis.period)
+  across = axis_around(times, axis.title, axis.places, axis.period)
   Dataset { ..self, frame: Frame { ..@frame, across } }
 }
 
@@ -94,7 +96,8 @@ fn with_enough_places(number: Fraction, min_places: Size = 0) -> Text {
   number.to_fixed(max(places_for(number, 3), min_places))
 }
 
-// The decimal places that it takes to show this many significant digits.
+// The decimal places that it takes to show this many significant digits. A float chooses how many,
+// but the digits themselves are rounded from the exact fraction.
 fn places_for(number: Fraction, digits: Size) -> Size {
   if number.sign() == 0 { return 0 }
   (F64(digits) - 1.0 - number.abs().to_float().log10().floor()).to_int_clamped(0, 100)

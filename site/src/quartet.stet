@@ -1,5 +1,6 @@
 // The four sets of points from Frank Anscombe's "Graphs in Statistical Analysis" (1973).
-import ./chart/frame { Axis, Frame }
+import ./chart/axis { Axis }
+import ./chart/frame { Frame }
 import ./dataset { Dataset }
 import ./rules/line { Point }
 import ./rules/point_name { PointName }

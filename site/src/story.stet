@@ -1,5 +1,6 @@
 // The made-up business that the essay follows. Its amounts are in tenths of a thousand dollars.
-import ./chart/frame { Axis, Frame, areas_keep_order }
+import ./chart/axis { Axis }
+import ./chart/frame { Frame, areas_keep_order }
 import ./rules/ends { Ends }
 import ./rules/fraction { Fraction, is_less, rounding_keeps_order }
 import ./rules/least_squares { best_line }

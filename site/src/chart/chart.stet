@@ -1,5 +1,7 @@
 // A chart's grid and axes. Its words are HTML and not SVG, so they stay readable when it shrinks.
-import ./frame { Frame, Spot, width }
+import ./axis_labels { thinned_labels, tick_labels }
+import ./frame { Frame }
+import ./geometry { Spot, width }
 
 // The children are drawn in the frame's drawing units, and are cut off at its edge. `marks` go over
 // them, and show whole even on the edge. `overlay` is for handles and tags.
@@ -10,7 +12,7 @@ pub view Chart(
   marks: view() = view() {},
   overlay: view() = view() {},
 ) {
-  live labels = frame.across.thinned_labels()
+  live labels = thinned_labels(frame.across)
 
   <div
     class="chart"
@@ -19,7 +21,7 @@ pub view Chart(
   >
     <div class="title up">"↑ {frame.up.title}"</div>
     <div class="ticks up" aria-hidden="true">
-      for shown in frame.up.tick_labels() { <div><span>{shown}</span></div> }
+      for shown in tick_labels(frame.up) { <div><span>{shown}</span></div> }
     </div>
     <div class="plot">
       <svg viewBox="0 0 {width} {frame.height}" role="img" aria-label={label}>

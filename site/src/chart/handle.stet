@@ -1,6 +1,8 @@
 // Something in a chart to drag, or to move with the arrow keys.
 import ../rules/line { Point }
-import ./frame { Axis, Frame, Spot, width }
+import ./axis { Axis }
+import ./frame { Frame }
+import ./geometry { Spot, width }
 
 // Remembers where the handle was taken hold of, so that it doesn't jump to the pointer.
 data Grip { pointer: Int, offset: Spot }

@@ -1,6 +1,7 @@
 // The things that are drawn inside a chart.
 import ../rules/line { Point }
-import ./frame { Frame, Spot, Square, Stroke }
+import ./frame { Frame }
+import ./geometry { Spot, Square, Stroke }
 
 // What a line stands for, which decides its color.
 pub type Tone = yours | best | swapped | median | ghost

@@ -1,6 +1,7 @@
 // The proofs in rules/limits stop at the fits. These follow the most extreme sheets that can be
 // pasted from their text to all that's worked out for the screen.
-import ../chart/frame { Spot }
+import ../chart/axis_labels { label_at, tick_labels }
+import ../chart/geometry { Spot }
 import ../paste/sheet { read_sheet }
 import ../rules/median_slopes { median_line }
 import ./helpers { cell_of, number_in }
@@ -27,8 +28,8 @@ fn expect_it_can_be_shown(dataset: Dataset) {
   (frame, results) = (dataset.frame, Audit(dataset))
   for axis in [frame.across, frame.up] {
     for at, tick in axis.ticks() {
-      expect number_in(axis.tick_labels()[at]) == F64(tick) / F64(10.pow(axis.places))
-      expect number_in(axis.label_at(tick)) == F64(tick) / F64(10.pow(axis.places))
+      expect number_in(tick_labels(axis)[at]) == F64(tick) / F64(10.pow(axis.places))
+      expect number_in(label_at(axis, tick)) == F64(tick) / F64(10.pow(axis.places))
     }
   }
 

@@ -1,4 +1,5 @@
 // The forecast's field and figures, for a chart that has time across.
+import ../chart/axis_labels { label_at }
 import ../dataset { Dataset }
 import ../rules/calendar { Period }
 import ../rules/forecast { Ahead, max_ahead, spread_at }
@@ -24,7 +25,7 @@ pub view AheadField(period: Period, edit typed: Text) {
 }
 
 pub view Forecasts(dataset: Dataset, time: Coordinate, best: Line?, median: Line?) {
-  when = dataset.frame.across.label_at(time)
+  when = label_at(dataset.frame.across, time)
 
   <Readings>
     <Reading

@@ -1,6 +1,6 @@
 // The chart in which the reader swings a line.
 import ../chart/chart { Chart }
-import ../chart/frame { width }
+import ../chart/geometry { width }
 import ../chart/handle { Handle }
 import ../chart/marks { Dots, Squares, Trend }
 import ../rules/ends { Ends }

@@ -1,6 +1,8 @@
 // The fourth passage, in which swapping the axes gives a different line.
+import ../chart/axis { Axis }
 import ../chart/chart { Chart }
-import ../chart/frame { Axis, Frame, width }
+import ../chart/frame { Frame }
+import ../chart/geometry { width }
 import ../chart/marks { Dots, Squares, Tone, Trend }
 import ../chart/motion { animate }
 import ../rules/fraction { ratio }

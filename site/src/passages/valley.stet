@@ -1,6 +1,6 @@
 // The second passage, which shows why there's just one best line.
 import ../chart/chart { Chart }
-import ../chart/frame { Spot, width }
+import ../chart/geometry { Spot, width }
 import ../chart/handle { Handle }
 import ../rules/ends { Ends }
 import ../rules/line { Point }

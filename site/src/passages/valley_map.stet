@@ -1,6 +1,8 @@
 // A map of every line that a hand can draw, with rings that join lines whose squares are as large.
 import math { pi }
-import ../chart/frame { Axis, Frame, Spot, width }
+import ../chart/axis { Axis }
+import ../chart/frame { Frame }
+import ../chart/geometry { Spot, width }
 import ../rules/ends { left_x, max_height, right_x }
 import ../story { close_frame, months, months_line }
 

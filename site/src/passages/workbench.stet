@@ -1,6 +1,6 @@
 // The last passage, which puts famous data and the reader's own through the same tests.
+import ../chart/axis { Axis }
 import ../chart/cloud { cloud }
-import ../chart/frame { Axis }
 import ../chart/marks { Tone, Trend }
 import ../dataset { Dataset }
 import ../paste/paste_dialog { PasteDialog }

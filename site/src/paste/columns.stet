@@ -1,5 +1,6 @@
 // Reads the cells of the two columns, and gives each column an axis.
-import ../chart/frame { Axis }
+import ../chart/axis { Axis }
+import ../chart/axis_choice { axis_around }
 import ../rules/line { Coordinate }
 import ./number { read_number }
 import ./refusal { Unreadable, empty_cell }
@@ -17,7 +18,7 @@ pub fn read_across(title: Str, cells: [Text], order: DateOrder?) -> AxisColumn
   times = read_times(title, cells, order)
     else return read_numbers(title, cells, "1234.5, or as a time like Jan 2026 or 31 Jan 2026")
 
-  axis = Axis.around(times.coordinates, title, 0, times.period)
+  axis = axis_around(times.coordinates, title, 0, times.period)
   AxisColumn { axis, coordinates: times.coordinates }
 }
 
@@ -43,7 +44,7 @@ fn read_numbers(title: Str, cells: [Text], example: Str) -> AxisColumn fails Unr
   }
 
   AxisColumn {
-    axis: Axis.around(column.coordinates, title, column.places),
+    axis: axis_around(column.coordinates, title, column.places),
     coordinates: column.coordinates,
     is_rounded: column.is_rounded,
   }

@@ -1,5 +1,5 @@
 // A sheet's values and its style, for a test to draw, write out and read back.
-import ../chart/frame { Axis }
+import ../chart/axis { Axis }
 import ./headings { FirstRow }
 
 pub table Divider | text: Str {

@@ -1,3 +1,4 @@
+import ../chart/axis_labels { label_at }
 import ./paste_helpers { sheet_text }
 import ./sheet { read_sheet }
 
@@ -6,7 +7,8 @@ fn names_in(rows: Str) -> List<Text> { read_sheet(sheet_text(rows)).names.map(na
 test "a point with no name is named by its time, as it was pasted" {
   found = read_sheet("Leeds\tMar-26\t1\n\tDECEMBER 2025\t2")
   expect found.names.map(name => name.full()) == ["Leeds", "DECEMBER 2025"]
-  expect found.points.map(point => found.frame.across.label_at(point.x)) == ["Mar 2026", "Dec 2025"]
+  expect found.points.map(point => label_at(found.frame.across, point.x))
+    == ["Mar 2026", "Dec 2025"]
   expect read_sheet("Year, Sales\n2019, 5").names.map(name => name.full()) == ["2019"]
   expect read_sheet("Ads, Sales\n2019, 5").names.map(name => name.full()) == ["Point 1"]
 }

@@ -1,4 +1,4 @@
-import ../chart/frame { Axis }
+import ../chart/axis { Axis }
 import ../rules/helpers { points_at }
 import ./drawn_sheet { DrawnRow, DrawnRows, Figure, Layout, Style, is_exactly }
 import ./number { read_number }
