@@ -25,7 +25,7 @@ const past_the_corners = [
 ]
 
 fn expect_it_can_be_shown(dataset: Dataset) {
-  (frame, results) = (dataset.frame, Audit(dataset))
+  (frame, notation, results) = (dataset.frame, dataset.notation(), Audit(dataset))
   for axis in [frame.across, frame.up] {
     for at, tick in axis.ticks() {
       expect number_in(tick_labels(axis)[at]) == F64(tick) / F64(10.pow(axis.places))
@@ -37,8 +37,8 @@ fn expect_it_can_be_shown(dataset: Dataset) {
       + results.refits.map(refit => refit.line) {
     line = fitted else continue
     expect frame.stroke(line).left.is_finite() and frame.stroke(line).right.is_finite()
-    expect (number_in(dataset.slope_of(line)) == 0.0) == (line.rise == 0)
-    expect (number_in(dataset.height_of(line, 0)) == 0.0) == (line.base == 0)
+    expect (number_in(notation.slope_of(line)) == 0.0) == (line.rise == 0)
+    expect (number_in(notation.height_of(line, 0)) == 0.0) == (line.base == 0)
   }
 }
 

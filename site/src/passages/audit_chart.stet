@@ -4,7 +4,7 @@ import ../chart/forecast_mark { ForecastMark }
 import ../chart/marks { Dots, Squares, Tone, Trend }
 import ../chart/point_handles { Move, PointHandles }
 import ../chart/short_name { ShortName }
-import ../dataset { Dataset }
+import ../notation { Notation }
 import ../rules/influence { Refit }
 import ../rules/line { Coordinate, Line }
 import ./audit { Audit }
@@ -99,7 +99,7 @@ pub view AuditVerdict(audit: Audit) {
         [] => "No one point matters. Leave out any of them, and the slope stays exactly as it is."
         [at] => {
           "The conclusion depends most on " <b class="yours">{audit.dataset.names[at].full()}</b>
-          ". Without it, {consequence(audit.dataset, line, audit.refits[at])}."
+          ". Without it, {consequence(audit.dataset.notation(), line, audit.refits[at])}."
         }
         else => {
           "The conclusion depends most, and equally, on "
@@ -119,12 +119,12 @@ fn listed(names: [Text]) -> Text {
   "{names[..names.size - 1].join(", ")} and {names[names.size - 1]}"
 }
 
-fn consequence(dataset: Dataset, line: Line, refit: Refit) -> Text {
+fn consequence(notation: Notation, line: Line, refit: Refit) -> Text {
   without = refit.line
     else return "the rest all have the same horizontal position. They have no run, so no slope can be fitted"
 
   verb = if line.rise.sign() * without.rise.sign() < 0 { "reverses" } else { "moves" }
   (from, to) = (line.slope(), without.slope())
-  unit = dataset.slope_unit().map(words => " {words}") else ""
-  "the slope {verb} from {dataset.slope_beside(from, to)} to {dataset.slope_beside(to, from)}{unit}"
+  unit = notation.slope_unit().map(words => " {words}") else ""
+  "the slope {verb} from {notation.slope_beside(from, to)} to {notation.slope_beside(to, from)}{unit}"
 }

@@ -9,8 +9,8 @@ test "the two slopes in a verdict have their true signs, and are in their true o
   if change == 0 { return }
   run = each(1, 200, 7_000_003, 1_000_000_000_000)
   (line, without) = (Line { rise, base: 0, run }, Line { rise: i128(rise) + change, base: 0, run })
-  dataset = Dataset { frame: wide_frame, points: [], names: [], is_money }
-  sentence = consequence(dataset, line, Refit { kept: [], line: without })
+  notation = Notation { across: wide_frame.across, up: wide_frame.up, is_money }
+  sentence = consequence(notation, line, Refit { kept: [], line: without })
   words = sentence.split(' ').list()
   (from, to) = (number_in(words[4]), number_in(words[6]))
   expect from != to and (from < to) == (change > 0)

@@ -73,7 +73,7 @@ pub view AuditTable(audit: Audit, left_out: Size?, on.choose: Size?) {
         >
           <ShortName name={audit.dataset.names[row.at]}/>
         </button>
-        "slope" => "{audit.dataset.slope_of(audit.refits[row.at].line)}"
+        "slope" => "{audit.dataset.notation().slope_of(audit.refits[row.at].line)}"
         else => <Change
           audit={audit}
           at={row.at}
@@ -93,7 +93,8 @@ view Change(audit: Audit, at: Size, share: F64) {
 
 fn change_text(audit: Audit, at: Size) -> Text? {
   change = swing(try audit.line, try audit.refits[at].line)
-  if audit.dataset.is_under_a_cent(change) { return "under 1¢" }
+  notation = audit.dataset.notation()
+  if notation.is_under_a_cent(change) { return "under 1¢" }
   sign = if change.sign() < 0 { "−" } else if change.sign() > 0 { "+" } else { "" }
-  "{sign}{audit.dataset.slope_text(change.abs())}"
+  "{sign}{notation.slope_text(change.abs())}"
 }

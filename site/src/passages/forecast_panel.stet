@@ -1,6 +1,6 @@
 // The forecast's field and figures, for a chart that has time across.
 import ../chart/axis_labels { label_at }
-import ../dataset { Dataset }
+import ../notation { Notation }
 import ../rules/calendar { Period }
 import ../rules/forecast { Ahead, max_ahead, spread_at }
 import ../rules/line { Coordinate, Line }
@@ -24,18 +24,18 @@ pub view AheadField(period: Period, edit typed: Text) {
   }
 }
 
-pub view Forecasts(dataset: Dataset, time: Coordinate, best: Line?, median: Line?) {
-  when = label_at(dataset.frame.across, time)
+pub view Forecasts(notation: Notation, time: Coordinate, best: Line?, median: Line?) {
+  when = label_at(notation.across, time)
 
   <Readings>
     <Reading
       label="Least-squares forecast for {when}"
-      value={dataset.forecast_of(best, time)}
+      value={notation.forecast_of(best, time)}
       tone={:best}
     />
     <Reading
       label="Median forecast for {when}"
-      value={dataset.forecast_of(median, time)}
+      value={notation.forecast_of(median, time)}
       tone={:median}
     />
   </Readings>
@@ -62,5 +62,6 @@ pub view ForecastRange(audit: Audit, time: Coordinate) {
 }
 
 fn forecast_without(audit: Audit, at: Size, time: Coordinate) -> Text {
-  "{audit.dataset.forecast_of(audit.refits[at].line, time)} without {audit.dataset.names[at].full()}"
+  forecast = audit.dataset.notation().forecast_of(audit.refits[at].line, time)
+  "{forecast} without {audit.dataset.names[at].full()}"
 }

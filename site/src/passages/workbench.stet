@@ -3,6 +3,7 @@ import ../chart/axis { Axis }
 import ../chart/cloud { cloud }
 import ../chart/marks { Tone, Trend }
 import ../dataset { Dataset }
+import ../notation { Notation }
 import ../paste/paste_dialog { PasteDialog }
 import ../quartet { Quartet }
 import ../rules/line { Line }
@@ -27,6 +28,7 @@ pub view Workbench() {
   live forecast_time = @loaded.forecast_time(read_ahead(@typed_ahead))
   live framed = if @forecast_time is some(time) { @loaded.reaching(time) } else { @loaded }
   live results = Audit(Dataset { ..@framed, points: @dots.points })
+  live notation = @loaded.notation()
   live shown = @results.showing(@left_out)
   live median = median_line(@shown.kept)
 
@@ -81,15 +83,15 @@ pub view Workbench() {
       </div>
       <div><button class="primary" on.click={@is_pasting = true}>"Paste your own…"</button></div>
       <Readings>
-        <Slope label="Least-squares slope" dataset={@loaded} line={@shown.line} tone={:best}/>
+        <Slope label="Least-squares slope" notation={@notation} line={@shown.line} tone={:best}/>
         if @loaded.frame.across.period is none {
           <Reading
             label="Its height at zero"
-            value={@loaded.height_of(@shown.line, 0)}
+            value={@notation.height_of(@shown.line, 0)}
             tone={:best}
           />
         }
-        <Slope label="Median slope" dataset={@loaded} line={@median} tone={:median}/>
+        <Slope label="Median slope" notation={@notation} line={@median} tone={:median}/>
       </Readings>
       if @loaded.frame.across.period is some(period) {
         <AheadField period={period} typed={edit @typed_ahead}/>
@@ -101,7 +103,7 @@ pub view Workbench() {
         />
       }
       if @forecast_time is some(time) {
-        <Forecasts dataset={@loaded} time={time} best={@shown.line} median={@median}/>
+        <Forecasts notation={@notation} time={time} best={@shown.line} median={@median}/>
         <ForecastRange audit={@results} time={time}/>
       }
       if @results.line is not none {
@@ -114,10 +116,10 @@ pub view Workbench() {
   }
 }
 
-view Slope(label: Str, dataset: Dataset, line: Line?, tone: Tone) {
-  unit = if line is none { none } else { dataset.slope_unit() }
+view Slope(label: Str, notation: Notation, line: Line?, tone: Tone) {
+  unit = if line is none { none } else { notation.slope_unit() }
 
-  <Reading label={label} value={dataset.slope_of(line)} unit={unit} tone={tone}/>
+  <Reading label={label} value={notation.slope_of(line)} unit={unit} tone={tone}/>
 }
 
 fn rounding_note(axis: Axis) -> Text {
