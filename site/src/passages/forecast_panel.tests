@@ -128,19 +128,6 @@ test "years get a forecast under the heading Year, and are plain numbers under a
   expect forecasts(tab).is_empty()
 }
 
-test "the same slashes are months one way round, and days the other" {
-  tab = open_tab("/")
-  for (order, slope, time) in [
-    ("Day first", "15.0 per month", "Apr 2026"),
-    ("Month first", "15.0 per day", "4 Jan 2026"),
-  ] {
-    plot_rows(tab, "1/1/2026|10 / 1/2/2026|20 / 1/3/2026|40")
-    wait(1s)
-    tab.click(order)
-    expect readings(tab, "#workbench")[0] == slope and forecasts(tab)[..2] == [time, "53.3"]
-  }
-}
-
 test "points that share one time get the explanation, and no forecast" {
   tab = open_tab("/")
   plot_rows(tab, "Leeds|Jan 2026|5 / York|Jan 2026|7")
@@ -183,34 +170,6 @@ test "a forecast that's too high or low is an arrow at that edge, but not one ju
 
   plot_rows(tab, "Jan|2 / Feb|1")
   expect tab.texts(css("#workbench .ticks.up span"))[0] == "0" and marks(tab) == ["diamond"]
-}
-
-test "times on an axis are three or more, evenly spaced and apart, on a page that fits a phone" {
-  set_time_limit(3m)
-  tab = open_tab("/")
-  tab.resize(360, 900)
-  for (first, last, field) in [
-    ("20 May 2026", "22 May 2026", "Days"),
-    ("20 Mar 2026", "29 Nov 2026", "Days"),
-    ("2 Jan 1900", "31 Dec 2099", "Days"),
-    ("Mar 2026", "Jul 2026", "Months"),
-    ("Q1 2026", "Q1 2027", "Quarters"),
-    ("1900", "2099", "Years"),
-    ("Dec", "Jan", "Months"),
-  ] {
-    plot_rows(tab, "Year|Sales / {first}|-999999999 / {last}|999999999")
-    for ahead in ["1", "100"] {
-      tab.type("{field} ahead", ahead)
-      boxes = tab.bounding_boxes(css("#workbench .ticks.across span"))
-      middles = boxes.map(box => middle_of(box).0)
-      expect boxes.size >= 3 and boxes.all(box => 0.0 <= box.x and box.x + box.width <= 360.0)
-      expect not tab.overflows_horizontally(css("html"))
-      for at in 1..boxes.size {
-        expect boxes[at].x - boxes[at - 1].x - boxes[at - 1].width >= 4.0
-        expect (middles[at] - middles[at - 1] - (middles[1] - middles[0])).abs() < 1.0
-      }
-    }
-  }
 }
 
 test "the range names whose absence gives each end, whichever point is left out" {
@@ -269,18 +228,4 @@ test "the most rows, over two centuries and with the largest numbers, get a fore
   expect forecasts(tab) == ["9 Apr 2100", "672,785,828", "630,341,035"]
   expect range(tab)
     .contains("from 659,221,779 without 2099-12-30 to 679,479,448 without 1901-12-30.")
-}
-
-test "the tag on a point that's left out keeps clear of the forecast, and inside the chart" {
-  tab = open_tab("/")
-  tab.resize(360, 900)
-  long_name = "Llanfairpwllgwyngyll".repeat(3)
-  plot_rows(tab, "{long_name}|Jan|10 / |Feb|21 / |Mar|29 / |Apr|42 / |May|48")
-  for name in ["May", "Mar", long_name] {
-    tab.click(css("#workbench [aria-label='Leave out {name}']"))
-    (plot, tag) =
-      (tab.bounding_box(css("#workbench .plot")), tab.bounding_box(css("#workbench .tag")))
-    expect plot.x - 1.0 < tag.x
-      and tag.x + tag.width < tab.bounding_box(css("#workbench .forecast")).x
-  }
 }

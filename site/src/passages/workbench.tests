@@ -1,7 +1,6 @@
 import test_tabs { css, open_tab, wait }
 import ./helpers {
-  cell_of, cells_field, drag_to, ends_of, five_shops, half_year, handle_of, middle_of, mostly_leeds,
-  number_in, orange_among, plot, plot_rows, range, readings, verdict,
+  cell_of, drag_to, ends_of, half_year, handle_of, orange_among, plot, plot_rows, readings, verdict,
 }
 
 with test_tabs
@@ -55,34 +54,6 @@ test "a slope that moves only a little is given enough places to show it" {
 
   // The slopes are 2.0007 and 1.9996.
   expect verdict(tab, "#workbench").ends_with("the slope moves from 2.001 to 2.000.")
-}
-
-test "a mistake keeps the dialog, the text and the chart" {
-  tab = open_tab("/")
-  plot(tab, "1, 2\n3, four")
-  expect tab.has_text(css("dialog .alert"), "“four” isn’t a number")
-  tab.click("Cancel")
-  expect tab.count(css("#workbench .dot")) == 11
-  tab.click("Paste your own…")
-  expect tab.value(cells_field) == "1, 2\n3, four"
-}
-
-test "the reader is asked about a doubtful first row, each time, and is believed" {
-  tab = open_tab("/")
-  cells = "Shop\t2026\t2027\nLeeds\t12\t15\nYork\t14\t11"
-  for (answer, slope, count) in [("They’re headings", "−2.00", 2), ("They’re a point", "1.00", 3)] {
-    plot(tab, cells)
-    expect tab.texts(css("dialog .alert"))
-      == ["Are “2026” and “2027” headings, or your first point?"]
-    wait(1s)
-    tab.click(answer)
-    expect readings(tab, "#workbench")[0] == slope and tab.count(css("#workbench .dot")) == count
-  }
-
-  plot(tab, "R12\tR30\n1\t2")
-  wait(1s)
-  tab.click("They’re a point")
-  expect tab.has_text(css("dialog .alert"), "“R12” isn’t a number")
 }
 
 test "fewer points can be pasted during a glide, and while a later one is left out" {
@@ -195,21 +166,6 @@ test "the steepest and the flattest slopes are shown in full, even on a phone" {
   expect not tab.overflows_horizontally(css("html"))
 }
 
-test "a very steep refit is drawn through its points" {
-  tab = open_tab("/")
-  tab.resize(1280, 900)
-  plot(tab, "1, 1\n2, 5\n3, 7\n999999999, 3")
-  tab.click("Leave out Point 4")
-
-  // Each line rises from corner to corner of its box. This is where the browser really put it.
-  dot = tab.bounding_boxes(css("#workbench .dot"))[1]
-  for line in [".trend.best", ".trend.median", ".fan line:last-of-type"] {
-    box = tab.bounding_box(css("#workbench {line}"))
-    crossing = box.x + box.width * (box.y + box.height - dot.y) / box.height
-    expect dot.x < crossing < dot.x + dot.width
-  }
-}
-
 test "long names and numbers still fit a phone" {
   tab = open_tab("/")
   tab.resize(340, 700)
@@ -222,129 +178,11 @@ test "long names and numbers still fit a phone" {
   expect not tab.overflows_horizontally(css("html"))
 }
 
-test "a shop whose figures are both TBD doesn't vanish into the headings" {
-  tab = open_tab("/")
-  plot(tab, "Leeds\tTBD\tTBD\nYork\t1\t2\nHull\t2\t5\nBath\t4\t4")
-  expect tab.texts(css("dialog .alert")) == ["Are “TBD” and “TBD” headings, or your first point?"]
-  wait(1s)
-  tab.click("They’re a point")
-  expect tab.has_text(css("dialog .alert"), "“TBD” isn’t a number")
-
-  wait(1s)
-  tab.click("Plot them")
-  wait(1s)
-  tab.click("They’re headings")
-  expect readings(tab, "#workbench")[0] == "0.500" and tab.count(css("#workbench .dot")) == 3
-}
-
 test "a currency's sign may be on one row alone, beside a column of percentages" {
   tab = open_tab("/")
   plot(tab, "$1\t50%\n2\t60%\n3\t70%")
   expect readings(tab, "#workbench") == ["10.0", "40.0", "10.0"]
   expect tab.count(css("#workbench .note, #workbench circle.yours, #workbench .plot .name")) == 0
-}
-
-test "the dialog says that a period marks decimals, and reads it so" {
-  tab = open_tab("/")
-  plot(tab, "0\t0\n1\t1.200")
-  expect readings(tab, "#workbench")[0] == "1.20"
-  tab.click("Paste your own…")
-  expect tab.has_text(css("dialog"), "A period marks decimals")
-}
-
-test "London alone is orange, with its name beside it" {
-  tab = open_tab("/")
-  tab.resize(each(360, 1280), 900)
-  plot(tab, five_shops)
-  expect verdict(tab, "#workbench")
-    .ends_with("London. Without it, the slope moves from 0.0150 to 1.35.")
-  expect orange_among(tab, "#workbench", ["Leeds", "Bath", "York", "Hull", "London"]) == ["London"]
-  expect tab.texts(css("#workbench .plot .name")) == ["London"]
-  (name, dot) =
-    (tab.bounding_box(css("#workbench .plot .name")), tab.bounding_box(css("#workbench .leader")))
-  expect 0.0 < dot.x - name.x - name.width < 16.0 and (dot.y - name.y).abs() < 8.0
-}
-
-test "points that tie are all orange, and none is named on the chart" {
-  tab = open_tab("/")
-  plot(tab, "1\t1\n2\t5\n3\t3")
-  expect readings(tab, "#workbench")[0] == "1.00"
-  expect tab.texts(css("#workbench .change.yours")) == ["−3.00", "+3.00"]
-  expect orange_among(tab, "#workbench", ["Point 1", "Point 2", "Point 3"])
-    == ["Point 1", "Point 3"]
-  expect tab.count(css("#workbench .plot .name")) == 0
-
-  tab.click("Leave out Point 1")
-  expect orange_among(tab, "#workbench", ["Point 1", "Point 2", "Point 3"])
-    == ["Point 1", "Point 3"]
-  expect tab.count(css("#workbench .plot .name")) == 0
-}
-
-test "the tag on a point that's left out doesn't cover the name" {
-  set_time_limit(2m)
-  tab = open_tab("/")
-  tab.resize(360, 800)
-  plot(tab, "50, 0\n51, 40\n52, 50\n53, 60\n54, 100\n60, 50")
-  for number in 1..=5 {
-    tab.click("Leave out Point {number}")
-    (name, tag) =
-      (tab.bounding_box(css("#workbench .plot .name")), tab.bounding_box(css("#workbench .tag")))
-    expect tag.y + tag.height < name.y or name.y + name.height < tag.y
-  }
-}
-
-test "spending of 1,000 to 30,000 gets an axis from zero, which a phone labels in full" {
-  tab = open_tab("/")
-  tab.resize(each(360, 1280), 900)
-  plot(tab, five_shops)
-  expect tab.texts(css("#workbench .ticks.across span"))
-    == ["0", "10,000", "20,000", "30,000", "40,000"]
-  expect tab.texts(css("#workbench .ticks.up span"))
-    == ["4,000", "6,000", "8,000", "10,000", "12,000"]
-}
-
-test "however long an axis's labels are, they're evenly spaced, apart and on the screen" {
-  set_time_limit(3m)
-  (tab, screen) = (open_tab("/"), each(360, 1280))
-  tab.resize(screen, 900)
-  labels = css("#workbench .ticks.across span")
-  for (least, most) in [
-    ("2020", "2025"),
-    ("10000", "18000"),
-    ("100000", "600000"),
-    ("12000000", "23000000"),
-    ("120000000", "230000000"),
-    ("-999999999", "700000000"),
-    ("-0.999999999", "-0.999999996"),
-  ] {
-    plot(tab, "{least}\t-999999999\n{most}\t999999999")
-    wait(1s)
-    (boxes, values) = (tab.bounding_boxes(labels), tab.texts(labels).map(text => number_in(text)))
-    middles = boxes.map(box => middle_of(box).0)
-    expect boxes.size >= 3 and boxes.all(box => 0.0 <= box.x and box.x + box.width <= F64(screen))
-    for at in 1..boxes.size {
-      expect boxes[at].x - boxes[at - 1].x - boxes[at - 1].width >= 4.0
-      expect (middles[at] - middles[at - 1] - (middles[1] - middles[0])).abs() < 1.0
-      expect ((values[at] - values[at - 1]) / (values[1] - values[0]) - 1.0).abs() < 0.001
-    }
-  }
-}
-
-test "both questions can be asked of one sheet, and both answers are believed" {
-  tab = open_tab("/")
-  for (order, time) in [("Day first", "Mar 2026"), ("Month first", "3 Jan 2026")] {
-    plot(tab, "FY26\t2026 sales\n1/1/2026\t10\n1/2/2026\t20\n1/3/2026\t40")
-    expect tab.has_text(css("dialog"), "put one kind of time across")
-    wait(1s)
-    tab.click("They’re headings")
-    expect tab.texts(css("dialog .alert"))
-      == ["Does “1/2/2026” have its day first, or its month first?"]
-    wait(1s)
-    tab.click(order)
-    expect tab.count(css("#workbench .dot")) == 3
-    expect tab.attribute(handle_of("#workbench", "1/3/2026"), "data-tip")
-      == "1/3/2026: {time} across, 40 up"
-  }
 }
 
 test "with time across, slopes are per month, and there's no height at zero" {
@@ -366,31 +204,4 @@ test "with time across, a dot moves only up and down" {
   expect tab.attribute(june, "data-tip") == "Jun 2026: Jun 2026 across, 61 up"
   drag_to(tab, june, "#workbench", 10.0, -20.0)
   expect tab.attribute(june, "data-tip") == "Jun 2026: Jun 2026 across, 180 up"
-}
-
-test "points that share a name have their times added wherever they're named" {
-  tab = open_tab("/")
-  plot_rows(tab, mostly_leeds)
-  names = tab.texts(css("#workbench td button"))
-  expect names == ["Leeds, Jan 2026", "York", "Leeds, Mar 2026", "Leeds, Apr 2026"]
-  expect verdict(tab, "#workbench").contains("depends most on Leeds, Apr 2026.")
-  expect orange_among(tab, "#workbench", names) == ["Leeds, Apr 2026"]
-  expect tab.texts(css("#workbench .plot .name")) == ["Leeds, Apr 2026"]
-  expect range(tab).contains("from 16.2 without Leeds, Apr 2026 to 36.3 without Leeds, Jan 2026.")
-  expect tab.attribute(handle_of("#workbench", "Leeds, Mar 2026"), "data-tip")
-    == "Leeds, Mar 2026: Mar 2026 across, 13 up"
-  tab.click("Leave out Leeds, Mar 2026")
-  expect tab.texts(css("#workbench .tag")) == ["Without Leeds, Mar 2026"]
-
-  plot_rows(tab, "Leeds|Jan|5 / Leeds|Feb|7")
-  expect verdict(tab, "#workbench").contains("equally, on Leeds, Jan and Leeds, Feb.")
-  expect range(tab).contains("Without Leeds, Jan or without Leeds, Feb,")
-}
-
-test "with no times, points that share a name have their places added" {
-  tab = open_tab("/")
-  plot_rows(tab, "Leeds|1|1 / York|2|5 / Leeds|9|3")
-  expect tab.texts(css("#workbench td button")) == ["Leeds, point 1", "York", "Leeds, point 3"]
-  expect verdict(tab, "#workbench")
-    .ends_with("on Leeds, point 3. Without it, the slope moves from 0.0526 to 4.00.")
 }

@@ -1,4 +1,6 @@
+import test_tabs { css, open_tab }
 import ../chart/axis_labels { label_at }
+import ../passages/helpers { handle_of, mostly_leeds, orange_among, plot_rows, range, verdict }
 import ./paste_helpers { sheet_text }
 import ./sheet { read_sheet }
 
@@ -60,4 +62,31 @@ test "no two points read alike, and the figures are those of the sheet with no n
   plain = read_sheet(figures.join("\n"))
   expect Set.of(named.names.map(name => name.full())).size == sales.size
   expect named.points == plain.points and named.frame == plain.frame
+}
+
+test "points that share a name have their times added wherever they're named" with test_tabs {
+  tab = open_tab("/")
+  plot_rows(tab, mostly_leeds)
+  names = tab.texts(css("#workbench td button"))
+  expect names == ["Leeds, Jan 2026", "York", "Leeds, Mar 2026", "Leeds, Apr 2026"]
+  expect verdict(tab, "#workbench").contains("depends most on Leeds, Apr 2026.")
+  expect orange_among(tab, "#workbench", names) == ["Leeds, Apr 2026"]
+  expect tab.texts(css("#workbench .plot .name")) == ["Leeds, Apr 2026"]
+  expect range(tab).contains("from 16.2 without Leeds, Apr 2026 to 36.3 without Leeds, Jan 2026.")
+  expect tab.attribute(handle_of("#workbench", "Leeds, Mar 2026"), "data-tip")
+    == "Leeds, Mar 2026: Mar 2026 across, 13 up"
+  tab.click("Leave out Leeds, Mar 2026")
+  expect tab.texts(css("#workbench .tag")) == ["Without Leeds, Mar 2026"]
+
+  plot_rows(tab, "Leeds|Jan|5 / Leeds|Feb|7")
+  expect verdict(tab, "#workbench").contains("equally, on Leeds, Jan and Leeds, Feb.")
+  expect range(tab).contains("Without Leeds, Jan or without Leeds, Feb,")
+}
+
+test "with no times, points that share a name have their places added" with test_tabs {
+  tab = open_tab("/")
+  plot_rows(tab, "Leeds|1|1 / York|2|5 / Leeds|9|3")
+  expect tab.texts(css("#workbench td button")) == ["Leeds, point 1", "York", "Leeds, point 3"]
+  expect verdict(tab, "#workbench")
+    .ends_with("on Leeds, point 3. Without it, the slope moves from 0.0526 to 4.00.")
 }
