@@ -1,5 +1,5 @@
-import test_tabs { BrowserTab, css, open_tab, wait }
-import ./passages/helpers { grabbed_at, handle_of }
+import test_tabs { css, open_tab, wait }
+import ./passages/helpers { dot_tips, grabbed_at, handle_of }
 import ./story { month_names }
 
 with test_tabs
@@ -35,13 +35,6 @@ test "pressing any dot takes hold of its own point, on a narrow screen or a wide
   }
 }
 
-// Where each point is, as its tooltip says.
-fn places(tab: BrowserTab, passage: Str) -> List<Text?> {
-  List.filled_by(tab.count(css("{passage} .handle")), i => {
-    tab.attribute(css("{passage} .layer:nth-of-type({i + 1}) .handle"), "data-tip")
-  })
-}
-
 test "whenever a glide is interrupted, the points that weren't moved end where it was taking them" {
   set_time_limit(3m)
   (passage, first, there, back) = each(
@@ -52,7 +45,7 @@ test "whenever a glide is interrupted, the points that weren't moved end where i
   tab.set_frame_rate(10)
   tab.click(there)
   wait(1s)
-  arrived = places(tab, passage)
+  arrived = dot_tips(tab, passage)
   for delay in [0ms, 300ms, 600ms, 1s] {
     tab.click(back)
     wait(1s)
@@ -60,8 +53,8 @@ test "whenever a glide is interrupted, the points that weren't moved end where i
     wait(delay)
     tab.press_in(handle_of(passage, first), "shift+up")
     wait(1s)
-    expect places(tab, passage)[0] != arrived[0]
-    expect places(tab, passage)[1..] == arrived[1..]
+    expect dot_tips(tab, passage)[0] != arrived[0]
+    expect dot_tips(tab, passage)[1..] == arrived[1..]
   }
 }
 

@@ -15,7 +15,7 @@ fn expect_shortened(tab: BrowserTab, holder: Str, added: Str) {
   expect outer.y <= inner.y and inner.y + inner.height <= outer.y + outer.height
 }
 
-fn cell_of(added: Str) -> Text {
+fn name_cell_selector(added: Str) -> Text {
   "#workbench td:has([aria-label='Leave out {market}, {added}'])"
 }
 
@@ -25,7 +25,10 @@ test "on a phone, a shortened name keeps its month, in the table and on the char
   tab.resize(360, 900)
   plot_rows(tab, mostly_leeds.replace("Leeds", market))
   tab.click("Leave out {market}, Mar 2026")
-  for month in ["Jan 2026", "Mar 2026", "Apr 2026"] { expect_shortened(tab, cell_of(month), month) }
+  for month in ["Jan 2026", "Mar 2026", "Apr 2026"] {
+    expect_shortened(tab, name_cell_selector(month), month)
+  }
+
   expect_shortened(tab, "#workbench .plot .name", "Apr 2026")
   expect_shortened(tab, "#workbench .tag", "Mar 2026")
   expect not tab.overflows_horizontally(css("html"))
@@ -41,7 +44,7 @@ test "a day or a place shows too, beside the longest figures" {
   )
   tab.click("Leave out {market}, point 3")
   for added in ["20 May 2026", "point 2", "point 3"] {
-    expect_shortened(tab, cell_of(added), added)
+    expect_shortened(tab, name_cell_selector(added), added)
   }
 
   expect_shortened(tab, "#workbench .plot .name", "20 May 2026")
@@ -74,7 +77,9 @@ test "scrolling reaches every row of the longest table, though only some have tw
   }
 
   expect reached == Set.of(names)
-  (box, last) =
-    (tab.bounding_box(css("#workbench .refits")), tab.bounding_box(css(cell_of("point 100"))))
+  (box, last) = (
+    tab.bounding_box(css("#workbench .refits")),
+    tab.bounding_box(css(name_cell_selector("point 100"))),
+  )
   expect (box.y + box.height - last.y - last.height).abs() < 2.0
 }

@@ -4,7 +4,7 @@ import ../chart/axis_labels { label_at, tick_labels }
 import ../chart/geometry { Spot }
 import ../paste/sheet { read_sheet }
 import ../rules/median_slopes { median_line }
-import ./helpers { cell_of, number_in }
+import ./helpers { number_cell, number_in }
 
 const largest = 999_999_999
 
@@ -48,7 +48,7 @@ test "a hundred extreme rows can be shown, as they're pasted and when dragged to
   (is_x_tiny, is_y_tiny) = (each(false, true), each(false, true))
   rows = List.filled_by(
     100,
-    row => "{cell_of(digits_of(across, row), is_x_tiny)}\t{cell_of(digits_of(up, row), is_y_tiny)}",
+    row => "{number_cell(digits_of(across, row), is_x_tiny)}\t{number_cell(digits_of(up, row), is_y_tiny)}",
   )
   var dataset = read_sheet(rows.join("\n"))
   for dragged in [0, 1, 4, 100] {

@@ -47,6 +47,14 @@ pub fn drag_to(tab: BrowserTab, handle: Str, passage: Str, x: F64, y: F64) {
 
 pub fn handle_of(passage: Str, name: Str) -> Text { css("{passage} [aria-label='Move {name}']") }
 
+// Where each dot is, as its tooltip says.
+pub fn dot_tips(tab: BrowserTab, passage: Str) -> List<Text> {
+  List.filled_by(tab.count(css("{passage} .handle")), i => {
+    tip = tab.attribute(css("{passage} .layer:nth-of-type({i + 1}) .handle"), "data-tip")
+    tip else panic("every dot has a tooltip")
+  })
+}
+
 // The points whose handles have an orange mark at their middle. There mustn't be any other mark.
 pub fn orange_among(tab: BrowserTab, passage: Str, names: [Text]) -> List<Text> {
   marks = tab.bounding_boxes(css("{passage} circle.yours")).map(middle_of)
@@ -98,7 +106,7 @@ pub const five_shops = """
   """
 
 // Up to nine digits, as a whole number or as nine decimal places.
-pub fn cell_of(digits: Int, is_tiny: Bool) -> Text {
+pub fn number_cell(digits: Int, is_tiny: Bool) -> Text {
   if is_tiny {
     "{if digits < 0 { "-" } else { "" }}0.{digits.abs().zero_pad(9)}"
   } else {

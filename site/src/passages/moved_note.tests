@@ -1,5 +1,5 @@
 import test_tabs { BrowserTab, css, open_tab, wait }
-import ./helpers { drag_to, forecasts, half_year, handle_of, plot, plot_rows, readings }
+import ./helpers { dot_tips, drag_to, forecasts, half_year, handle_of, plot, plot_rows, readings }
 
 with test_tabs
 
@@ -90,13 +90,6 @@ type Step =
   | put_back
   | anscombe
 
-// Where each dot is, as its tooltip says.
-fn places(tab: BrowserTab) -> List<Text> {
-  List.filled_by(tab.count(css("#workbench .handle")), i => {
-    tab.attribute(css("#workbench .layer:nth-of-type({i + 1}) .handle"), "data-tip") else ""
-  })
-}
-
 // Takes a step, and keeps in `pasted` where the dots belong, or none for one of Anscombe's charts.
 // The two sheets have the same axes, so that dots could glide from one to the other.
 fn take_step(tab: BrowserTab, step: Step, edit pasted: List<Text>?) {
@@ -112,7 +105,7 @@ fn take_step(tab: BrowserTab, step: Step, edit pasted: List<Text>?) {
     :leave_out => tab.click("Leave out Point 1")
     :put_back => if has_note(tab) {
       tab.click(put_back)
-      expect places(tab) == pasted
+      expect dot_tips(tab, "#workbench") == pasted
     }
     :anscombe => {
       tab.click("A curve")
@@ -130,7 +123,7 @@ test "after any two steps, the chart shows the pasted figures or says that it do
   for second in Step.all {
     for step in [Step.paste_rising, first, second] {
       take_step(tab, step, edit pasted)
-      is_moved = pasted is some(figures) and places(tab) != figures
+      is_moved = pasted is some(figures) and dot_tips(tab, "#workbench") != figures
       expect (second, step, has_note(tab)) == (second, step, is_moved)
       if step is :paste_rising | :paste_falling { expect not is_moved }
     }

@@ -1,6 +1,7 @@
 import test_tabs { css, open_tab, wait }
 import ./helpers {
-  cell_of, drag_to, ends_of, half_year, handle_of, orange_among, plot, plot_rows, readings, verdict,
+  dot_tips, drag_to, ends_of, half_year, handle_of, number_cell, orange_among, plot, plot_rows,
+  readings, verdict,
 }
 
 with test_tabs
@@ -67,13 +68,13 @@ test "fewer points can be pasted during a glide, and while a later one is left o
   expect verdict(tab, "#workbench").contains("and equally, on Point 1 and Point 2.")
 }
 
-test "moving one point just after a paste doesn't strand the others between two sheets" {
+test "moving one point just after a paste leaves the others where they were pasted" {
   tab = open_tab("/")
   plot(tab, "0, 0\n50, 50\n100, 100")
   plot(tab, "0, 100\n50, 50\n100, 0")
-  wait(300ms)
   tab.press_in(handle_of("#workbench", "Point 2"), "up")
-  wait(1s)
+  expect dot_tips(tab, "#workbench")
+    == ["Point 1: 0 across, 100 up", "Point 2: 50 across, 51 up", "Point 3: 100 across, 0 up"]
   expect readings(tab, "#workbench")[0] == "−1.00"
 }
 
@@ -131,7 +132,7 @@ test "the most rows, with nine decimal places, can be dragged to all four corner
   tab = open_tab("/")
   rows = List.filled_by(100, i => {
     (x, y) = (999_999_999 - i * 20_202_020, i * i * 204_060 - 999_999_999)
-    "{cell_of(x, is_x_tiny)}\t{cell_of(y, not is_x_tiny)}"
+    "{number_cell(x, is_x_tiny)}\t{number_cell(y, not is_x_tiny)}"
   })
 
   plot(tab, rows.join("\n"))
