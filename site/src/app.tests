@@ -1,5 +1,5 @@
 import test_tabs { css, open_tab, wait }
-import ./passages/helpers { dot_tips, grabbed_at, handle_of }
+import ./passages/helpers { dot_tips, grabbed_at, handle_of, orange_among, plot, readings, verdict }
 import ./story { month_names }
 
 with test_tabs
@@ -9,6 +9,22 @@ test "the page fits a phone" {
   tab.resize(340, 700)
   expect tab.title() == "The Line of Best Fit"
   expect not tab.overflows_horizontally(css("html"))
+}
+
+const readme: Str = embed "../../README.md"
+
+test "README.md's example runs as shown" {
+  tab = open_tab("/")
+  cells = readme.cut_text("```csv\n").1?.cut_text("```").0 else panic("it has an example")
+  plot(tab, cells)
+  expect readme.contains("\n> {verdict(tab, "#workbench")}\n")
+  expect orange_among(tab, "#workbench", ["Jun 2026"]) == ["Jun 2026"]
+
+  (labels, as_pasted) = (tab.texts(css("#workbench dt")), readings(tab, "#workbench"))
+  tab.click("Leave out the latest month")
+  without_june = readings(tab, "#workbench")
+  rows = List.filled_by(4, at => "| {labels[at]} | {as_pasted[at]} | {without_june[at]} |\n")
+  expect readme.contains(rows.join(""))
 }
 
 test "each takeaway links to the passage that showed it" {
